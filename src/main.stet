@@ -1,4 +1,4 @@
 // wornflash: a birthday card that's written as wear on a simulated flash chip.
-import ./cell
+import ./chip
 
 fn main() {}
