@@ -1,0 +1,24 @@
+test "the format, worked by hand" {
+  frame = seal("Hi", 13)
+  expect frame[..5] == [2, 0, 'H', 'i', 0]
+  expect frame[5..] == crc.crc64(0, frame[..5]).le_bytes()
+  expect unseal(frame) == "Hi"
+}
+
+test "a frame with any bit flipped is refused" {
+  for bit in 0..31 * 8 {
+    var frame = seal("Joyeux 40ᵉ", 31)
+    frame[bit / 8] ^= u8(1) << (bit % 8)
+    expect unseal(frame) is none
+  }
+}
+
+test "a run of one byte isn't a frame" {
+  expect unseal(List.filled(each(0, 9, 10, 31, 1023), each(u8(0), 0xff))) is none
+}
+
+test "a right checksum doesn't excuse a wrong length or broken UTF-8" {
+  var frame: List<u8> = [each(u8(2), 3), 0, 'H', 0xff]
+  frame.put_le64(crc.crc64(0, frame))
+  expect unseal(frame) is none
+}
