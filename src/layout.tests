@@ -1,0 +1,20 @@
+test room {
+  16     => 21
+  512    => 1013
+  16_384 => 32_757
+}
+
+test "each copy has every bit once" (number: u8) {
+  for layout in layouts(64) {
+    var counts = List.filled(layout.bits, 0)
+    for i in 0..layout.bits { counts[layout.bit_at(Int(number) * layout.bits + i)] += 1 }
+    expect counts.all(count => count == 1)
+  }
+}
+
+test "a bit's copies are in different columns, and about half are swapped" {
+  layout = Layout { bits: 2048 }
+  pairs = List.filled_by(128 * 2048, pair => pair).filter(pair => layout.bit_at(pair) == 0)
+  expect Set.of(pairs.map(pair => pair % page_pairs)).size > 115
+  expect 44 < pairs.count(pair => is_swapped(pair)) < 84
+}

@@ -1,0 +1,38 @@
+// Writes a greeting by wearing out one cell of each pair.
+import ./ecc
+import ./flash { Kib, Page, Rig }
+import ./frame
+import ./layout { Layout, page_pairs }
+
+// This makes a cell about 5% faster, which is less than cells differ by nature.
+pub const cycles: u32 = 5000
+
+pub data TooLong {}
+
+// Leaves every page erased.
+pub fn write(greeting: Str, size: Kib) uses Rig {
+  // A greeting is never cut short to fit, and one that's refused causes no wear.
+  claim if fails { Rig.cycle never called }
+
+  chosen = layout.layouts(size).first_where(each => greeting.size <= each.room())
+    else fail TooLong {}
+  coded = ecc.encode(frame.seal(greeting, chosen.frame_size()))
+  for page in 0..size * flash.pages_per_kib {
+    Rig.cycle(page, stencil(coded, chosen, page), cycles)
+  }
+}
+
+// Returns a page's data, which has a 0 for each cell that's to be worn.
+fn stencil(coded: [Bool], chosen: Layout, page: Size) -> Page {
+  require coded.size == chosen.bits
+
+  var data = flash.zero_page
+  for i in 0..page_pairs {
+    pair = page * page_pairs + i
+    wears_first = coded[chosen.bit_at(pair)] != layout.is_swapped(pair)
+    spared = 2 * i + Int(wears_first)
+    data[spared / 8] |= u8(1) << (spared % 8)
+  }
+
+  data
+}
