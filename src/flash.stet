@@ -15,8 +15,10 @@ pub const zero_page: Page = [0; page_bytes]
 
 // A chip's size in KiB. The smallest holds a few words, and the largest fills a 24-bit address.
 pub type Kib = Int
-  where 16 <= it <= 16_384 and it.is_power_of_two(), "must be a power of two from 16 to 16384"
+  where min_kib <= it <= max_kib and it.is_power_of_two(), "must be a power of two from 16 to 16384"
 
+pub const min_kib = 16
+pub const max_kib = 16_384
 pub const pages_per_kib = 1024 / page_bytes
 
 // The chip's pins, which are all that the recipient has.
