@@ -1,0 +1,47 @@
+import ./chip { Chip, Socket }
+import ./flash { Kib, Rig }
+import ./sender
+
+fn written(greeting: Str, size: Kib, seed: u64) -> Socket {
+  var socket = Socket(Chip(size, u32.wrap(seed)), seed)
+  with Rig = edit socket { sender.write(greeting, size) }
+  socket
+}
+
+test "any greeting comes back exactly" (text: Text, seed: u64) {
+  set_time_limit(120s)
+  greeting = text.first_bytes(21)
+  with Flash = written(greeting, 16, seed) { expect develop().greeting == greeting }
+}
+
+test "a greeting comes back from either side of a frame's size" {
+  (length, bits) = each((21, 512), (22, 1024), (53, 1024))
+  greeting = "🎂 for you, and many more to come, year after year after year".first_bytes(length)
+  with Flash = written(greeting, 32, 1) {
+    developed = develop()
+    expect developed.greeting == greeting and developed.layout.bits == bits
+  }
+}
+
+test "a chip can be developed again" with Flash = written("Encore!", 16, 1) {
+  for _ in 0..3 { expect develop().greeting == "Encore!" }
+}
+
+test "an unwritten chip is unreadable" with Flash = Socket(Chip(16, each(u32(0), 1, 2)), 3) {
+  expect develop() fails Unreadable {}
+}
+
+test "a greeting survives the loss of half its pages"
+    with Flash, Rig = written("Still here", 16, 1) {
+  stride = each(1, 2)
+  for i in 0..16 { Rig.cycle(i * stride, flash.zero_page, 100_000) }
+  expect develop().greeting == "Still here"
+}
+
+// Text does this: the top bit of each byte is always 0, so that column takes all of the wear.
+test "a greeting survives data that wears the same columns every time"
+    with Flash, Rig = written("Still here", 16, 1) {
+  pattern = each(u8(0b0111_1111), 0b0101_0101)
+  for page in 0..32 { Rig.cycle(page, [pattern; flash.page_bytes], 10_000) }
+  expect develop().greeting == "Still here"
+}
