@@ -1,4 +1,5 @@
 import ./chip { Chip, Socket }
+import ./everyday
 import ./flash { Kib, Rig }
 import ./sender
 
@@ -44,4 +45,46 @@ test "a greeting survives data that wears the same columns every time"
   pattern = each(u8(0b0111_1111), 0b0101_0101)
   for page in 0..32 { Rig.cycle(page, [pattern; flash.page_bytes], 10_000) }
   expect develop().greeting == "Still here"
+}
+
+// The smallest chip, filled to the last byte, has as few copies as any card does.
+const longest = "Happy birthday, Rosa!"
+
+fn used(rewrites: everyday.Rewrites, seed: u64) -> Socket {
+  var socket = written(longest, 16, seed)
+  with Flash, Rig = edit socket {
+    everyday.use(32, rewrites, ~seed)
+    everyday.erase(32)
+  }
+
+  socket
+}
+
+test "the longest greeting survives 10,000 rewrites and an erase" (seed: u64) {
+  set_time_limit(120s)
+  with Flash = used(10_000, seed) { expect develop().greeting == longest }
+}
+
+test "a hopelessly worn chip is unreadable" (seed: u64) {
+  set_time_limit(120s)
+  with Flash = used(200_000, seed) { expect develop() fails Unreadable {} }
+}
+
+test "a fading greeting is exact until it's unreadable, and never garbled" {
+  set_time_limit(120s)
+  var readable = 0, unreadable = 0
+  for rewrites in 20_000..=70_000 by 1000 {
+    with Flash = used(u32(rewrites), u64(rewrites)) {
+      developed = develop() catch _ {
+        unreadable += 1
+        continue
+      }
+
+      expect developed.greeting == longest
+      readable += 1
+    }
+  }
+
+  // The range does cross the point at which the greeting is lost.
+  expect readable >= 10 and unreadable >= 10
 }
