@@ -2,20 +2,39 @@
 //
 // It keeps three bytes for each cell. A cell's natural speed isn't stored, since it can be worked
 // out from the chip's serial number.
+import bytes { Bytes }
 import random
 import ./cell { Charge, Pulse, Wear }
 import ./flash { Flash, Kib, Page, Rig, page_cells }
 
-pub type Chip { serial: u32, charge: List<Charge>, wear: List<Wear> }
-  where charge.size == wear.size and charge.size >= page_cells and charge.size % page_cells == 0
+pub type Chip { size: Kib, serial: u32, charge: List<Charge>, wear: List<Wear> }
+  where charge.size == flash.cells(size) and wear.size == charge.size
+
+Chip is Bytes { is_saved = true }
 
 // Returns a chip that's fresh from the factory.
 pub fn Chip.new(size: Kib, serial: u32) -> Chip {
-  cells = size * flash.pages_per_kib * page_cells
-  Chip { serial, charge: List.filled(cells, 0), wear: List.filled(cells, 0) }
+  cells = flash.cells(size)
+  Chip { size, serial, charge: List.filled(cells, 0), wear: List.filled(cells, 0) }
 }
 
-pub fn Chip.pages(self) -> Size { @charge.size / page_cells }
+pub fn Chip.pages(self) -> Size { flash.pages(@size) }
+
+const file_signature = "wornflash card\n"
+
+pub data NotACard {}
+
+// Returns the contents of a card file.
+pub fn Chip.to_file(self) -> List<u8> {
+  var contents = copy file_signature.bytes
+  bytes.encode_to(self, edit contents)
+  contents
+}
+
+pub fn Chip.from_file(contents: [u8]) -> Chip fails NotACard {
+  encoded = contents.strip_prefix(file_signature) else fail NotACard {}
+  bytes.try_decode<Chip>(encoded) else fail NotACard {}
+}
 
 fn Chip.first_cell(self, page: Size) -> Size { (page % @pages()) * page_cells }
 

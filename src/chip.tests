@@ -85,3 +85,23 @@ test "the vector loops agree with plain ones" (
     expect flash.is_set(seen, i) == cell.reads_blank(charge[i], dice(noise, i))
   }
 }
+
+test "a card file keeps every cell's charge and wear" (seed: u64, cycles: u32, pulse: Pulse) {
+  var socket = Socket(Chip(16, u32.wrap(seed)), seed)
+  with Flash, Rig = edit socket {
+    Rig.cycle(31, random_page(seed), cycles)
+    Flash.program(0, random_page(seed), pulse)
+  }
+
+  expect Chip.from_file(socket.chip.to_file()) == socket.chip
+}
+
+test "a file that's cut short, too long or something else isn't a card" {
+  contents = Chip(16, 1).to_file()
+  for size in [0, 5, 15, 30, contents.size / 2, contents.size - 1] {
+    expect Chip.from_file(contents[..size]) fails NotACard {}
+  }
+
+  expect Chip.from_file(concat([contents, "x"])) fails NotACard {}
+  expect Chip.from_file(contents[1..]) fails NotACard {}
+}

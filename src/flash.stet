@@ -19,7 +19,9 @@ pub type Kib = Int
 
 pub const min_kib = 16
 pub const max_kib = 16_384
-pub const pages_per_kib = 1024 / page_bytes
+
+pub fn pages(size: Kib) -> Size { size * 1024 / page_bytes }
+pub fn cells(size: Kib) -> Size { pages(size) * page_cells }
 
 // The chip's pins, which are all that the recipient has.
 pub port Flash {

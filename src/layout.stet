@@ -22,7 +22,7 @@ pub type Layout { pub readonly bits: Int }
 
 // Returns the layouts that a chip of this size may have, from the smallest frame to the largest.
 pub fn layouts(size: Kib) -> List<Layout> {
-  most_bits = size * flash.pages_per_kib * page_pairs / min_copies
+  most_bits = flash.pages(size) * page_pairs / min_copies
   var all = List<Layout>(), bits = min_bits
   while bits <= most_bits {
     all.push(Layout { bits })
@@ -40,6 +40,12 @@ pub fn Layout.room(self) -> Size { @frame_size() - frame.overhead }
 pub fn room(size: Kib) -> Size {
   largest = layouts(size).last() else panic("every chip has a layout")
   largest.room()
+}
+
+pub fn smallest_chip_for(length: Size) -> Kib? {
+  var size: Kib = flash.min_kib
+  while room(size) < length { size = try Kib.of(2 * size) }
+  size
 }
 
 // Returns which of the coded bits a pair holds.

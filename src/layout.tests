@@ -4,6 +4,13 @@ test room {
   16_384 => 32_757
 }
 
+test smallest_chip_for {
+  21     => 16
+  22     => 32
+  32_757 => 16_384
+  32_758 => none
+}
+
 test "each copy has every bit once" (number: u8) {
   for layout in layouts(64) {
     var counts = List.filled(layout.bits, 0)

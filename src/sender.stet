@@ -17,9 +17,7 @@ pub fn write(greeting: Str, size: Kib) uses Rig {
   chosen = layout.layouts(size).first_where(each => greeting.size <= each.room())
     else fail TooLong {}
   coded = ecc.encode(frame.seal(greeting, chosen.frame_size()))
-  for page in 0..size * flash.pages_per_kib {
-    Rig.cycle(page, stencil(coded, chosen, page), cycles)
-  }
+  for page in 0..flash.pages(size) { Rig.cycle(page, stencil(coded, chosen, page), cycles) }
 }
 
 // Returns a page's data, which has a 0 for each cell that's to be worn.

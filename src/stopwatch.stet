@@ -1,6 +1,6 @@
 // Times a chip's cells, by starting to program them, cutting the pulse short, and looking.
 import ./cell { Pulse }
-import ./flash { Flash, Kib, Page, page_cells, pages_per_kib }
+import ./flash { Flash, Kib, Page, page_cells }
 import ./layout { page_pairs }
 
 // Hardly any cell flips in the head start, and hardly any outlasts the laps that follow it.
@@ -15,7 +15,7 @@ pub data Timings { size: Kib, leads: List<i8> }
 pub fn time_chip() -> Timings uses Flash {
   size = find_size()
   var leads = List<i8>()
-  for page in 0..size * pages_per_kib {
+  for page in 0..flash.pages(size) {
     times = time_page(page)
     for pair in 0..page_pairs { leads.push(times[2 * pair + 1] - times[2 * pair]) }
   }
@@ -27,9 +27,9 @@ pub fn time_chip() -> Timings uses Flash {
 fn find_size() -> Kib {
   var size: Kib = flash.min_kib
   while size < flash.max_kib {
-    Flash.erase(size * pages_per_kib)
+    Flash.erase(flash.pages(size))
     Flash.program(0, flash.zero_page, cell.full_pulse)
-    if Flash.read(size * pages_per_kib) == flash.zero_page { break }
+    if Flash.read(flash.pages(size)) == flash.zero_page { break }
     size *= 2
   }
 

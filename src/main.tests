@@ -1,0 +1,83 @@
+// These tests run the real main on a simulated machine, with the smallest chip.
+import server/scenarios { CommandResult, read_file, read_file_bytes, run_command }
+
+fn with_tool(scene: fn()) {
+  scenarios.run(main, autostart: false, files: [("letter", "Dear Rosa")], scene)
+}
+
+fn refusal(message: Str) -> CommandResult {
+  CommandResult { exit_code: 2, stderr: "wornflash: {message}\n" }
+}
+
+const unreadable = CommandResult {
+  exit_code: 1,
+  stderr: "wornflash: the card is unreadable: it was never written, or has worn away\n",
+}
+
+test "a card is written and developed, and developing leaves its file alone" with scenarios {
+  with_tool(() => {
+    expect run_command("write card Hooray! --size 16") == CommandResult {
+      stdout: "Wore the greeting into 131,072 cells. The chip reads as blank.\n",
+    }
+
+    before = read_file_bytes("card")
+    expect run_command("develop card") == CommandResult { stdout: "Hooray!" }
+    expect read_file_bytes("card") == before
+    expect before is some(contents) and not contents.contains("Hooray")
+  })
+}
+
+test "a greeting can come from standard input" with scenarios {
+  with_tool(() => {
+    expect run_command("write card --size 16", input: " 誕生日\r\n\t🎂\n").exit_code == 0
+    expect run_command("develop card") == CommandResult { stdout: " 誕生日\r\n\t🎂\n" }
+  })
+}
+
+test "an unwritten card is unreadable" with scenarios {
+  with_tool(() => {
+    expect run_command("blank card --size 16")
+      == CommandResult { stdout: "Made an unwritten chip of 131,072 cells.\n" }
+    expect run_command("develop card") == unreadable
+  })
+}
+
+test "a greeting that won't do makes no card" with scenarios {
+  with_tool(() => {
+    expect run_command("write card --size 16") == refusal("the greeting is empty")
+    expect run_command("write card --size 16", input: [0xe9]) == refusal("the greeting isn't UTF-8")
+    expect run_command("write card --size 16", input: "x".repeat(60))
+      == refusal("the greeting has 60 bytes, but this chip holds 21; try --size 64")
+    expect run_command("write card --size 16", input: "x".repeat(40_000))
+      == refusal("the greeting has 40000 bytes, but this chip holds 21; the largest holds 32757")
+    expect run_command("write card hi --size 24")
+      == refusal("--size: must be a power of two from 16 to 16384 (see --help)")
+    expect read_file_bytes("card") is none
+  })
+}
+
+test "a file that isn't a card is reported, and is never overwritten" with scenarios {
+  with_tool(() => {
+    expect run_command("write letter hi --size 16") == refusal(`"letter": it already exists`)
+    expect run_command("blank letter --size 16") == refusal(`"letter": it already exists`)
+    expect run_command("develop letter") == refusal("that isn't a card file, or it's damaged")
+    expect run_command("develop card") == refusal(`"card": no such file or folder`)
+    expect read_file("letter") == "Dear Rosa"
+  })
+}
+
+test "whatever fails while writing, there's a whole card or none" with scenarios {
+  set_time_limit(120s)
+  with_tool(() => scenarios.check_all_or_nothing("write card hi --size 16", reads: [
+    "develop card",
+  ]))
+}
+
+test "of two senders who pick the same name, one is refused" with scenarios {
+  set_time_limit(120s)
+  with_tool(() => {
+    scenarios.check_concurrent("write card one --size 16", "write card two --size 16", reads: [
+      "develop card",
+    ])
+  })
+}
