@@ -37,3 +37,9 @@ pub fn erase(pages: Size) uses Flash {
 
   for page in 0..pages { Flash.erase(page) }
 }
+
+pub fn read(pages: Size) -> List<u8> uses Flash.read {
+  var contents = List<u8>()
+  for page in 0..pages { contents.extend(Flash.read(page)) }
+  contents
+}

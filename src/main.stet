@@ -4,7 +4,9 @@ import io
 import system
 import ./chip { Chip, Socket }
 import ./developer
+import ./everyday { Rewrites }
 import ./flash { Flash, Kib, Rig }
+import ./hex_dump
 import ./layout
 import ./sender
 
@@ -14,14 +16,22 @@ data Options { command: Command }
 type Command =
   | write(card: cli.File, greeting: Text?, Order)  // make a card (GREETING defaults to stdin)
   | blank(card: cli.File, Order)                   // make a card with nothing on it
+  | dump(card: cli.File)                           // read the chip in the ordinary way
+  | use(card: cli.File, Use)                       // fill the chip with other data, over and over
+  | erase(card: cli.File)                          // erase the whole chip
   | develop(card: cli.File)                        // time the cells, and reveal the greeting
 
 data Order {
   size: Kib = 512,  // the chip's size, at 8,192 cells a KiB
 }
 
+data Use {
+  rewrites: Rewrites = 1000,  // how many times to rewrite every page
+}
+
 Options is cli.Cli { command as "COMMAND" }
 Order is cli.Cli { size as "--size KIB" }
+Use is cli.Cli { rewrites as "--rewrites N" }
 
 // Something that the user gave us won't do.
 data Refused { message: Text }
@@ -68,6 +78,45 @@ fn blank(card: Path, size: Kib) {
   Console.print("Made an unwritten chip of {flash.cells(size).with_commas()} cells.")
 }
 
+// Puts the card's chip in the socket, and saves what the work has done to it.
+fn update_card(card: Path, work: pure fn(edit Socket)) {
+  seed = fresh_seed()
+  io.update(card, contents => {
+    saved = contents else fail io.error(card, :missing)
+    var socket = Socket(Chip.from_file(saved), seed)
+    work(edit socket)
+    socket.chip.to_file()
+  })
+}
+
+fn use(card: Path, rewrites: Rewrites) {
+  seed = fresh_seed()
+  update_card(card, (edit socket) => {
+    pages = socket.chip.pages()
+    with Flash, Rig = edit socket { everyday.use(pages, rewrites, seed) }
+  })
+
+  Console.print("Rewrote every page {Int(rewrites).with_noun("time", "times")}.")
+}
+
+fn erase(card: Path) {
+  update_card(card, (edit socket) => {
+    pages = socket.chip.pages()
+    with Flash = edit socket { everyday.erase(pages) }
+  })
+
+  Console.print("Erased every page.")
+}
+
+fn dump(card: Path) {
+  claim never uses files except [files.read]
+
+  socket = power_on(Chip.from_file(io.read(card)))
+  pages = socket.chip.pages()
+  contents = with Flash = take socket { everyday.read(pages) }
+  io.with_stdout(add => add(hex_dump.format(contents)))
+}
+
 fn develop(card: Path) {
   claim never uses files except [files.read]
 
@@ -80,6 +129,9 @@ fn run(command: Command) {
   match command {
     :write(card, greeting, order) => write(card.path(), read_greeting(greeting), order.size)
     :blank(card, order) => blank(card.path(), order.size)
+    :dump(card) => dump(card.path())
+    :use(card, how) => use(card.path(), how.rewrites)
+    :erase(card) => erase(card.path())
     :develop(card) => develop(card.path())
   }
 }

@@ -81,3 +81,52 @@ test "of two senders who pick the same name, one is refused" with scenarios {
     ])
   })
 }
+
+const blank_dump = CommandResult {
+  stdout: "000000  ff ff ff ff ff ff ff ff ff ff ff ff ff ff ff ff\n*\n004000\n",
+}
+
+test "a card's life: written, used, erased, developed, and at last worn out" with scenarios {
+  with_tool(() => {
+    expect run_command("write card Hooray! --size 16").exit_code == 0
+    expect run_command("dump card") == blank_dump
+    expect run_command("use card") == CommandResult { stdout: "Rewrote every page 1,000 times.\n" }
+    expect run_command("dump card").stdout.lines().size == 1025
+    expect run_command("develop card") == CommandResult { stdout: "Hooray!" }
+    expect run_command("erase card") == CommandResult { stdout: "Erased every page.\n" }
+    expect run_command("dump card") == blank_dump
+    expect run_command("develop card") == CommandResult { stdout: "Hooray!" }
+    expect run_command("use card --rewrites 4294967295").exit_code == 0
+    expect run_command("develop card") == unreadable
+  })
+}
+
+test "use, erase and dump need a card" with scenarios {
+  command = each("use", "erase", "dump")
+  with_tool(() => {
+    expect run_command("{command} letter") == refusal("that isn't a card file, or it's damaged")
+    expect run_command("{command} card") == refusal(`"card": no such file or folder`)
+    expect read_file("letter") == "Dear Rosa" and read_file("card") is none
+    expect run_command("use card --rewrites 0")
+      == refusal("--rewrites: must be at least 1 (see --help)")
+  })
+}
+
+fn with_used_card(scene: fn()) {
+  var socket = Socket(Chip(16, 1), 2)
+  with Flash, Rig = edit socket { everyday.use(32, 1, 3) }
+  with_tool(() => {
+    scenarios.write_file("card", socket.chip.to_file())
+    scene()
+  })
+}
+
+test "whatever fails while erasing, the card is the old one or the new" with scenarios {
+  set_time_limit(120s)
+  with_used_card(() => scenarios.check_all_or_nothing("erase card"))
+}
+
+test "an erase and a dump at once act as if one ran after the other" with scenarios {
+  set_time_limit(120s)
+  with_used_card(() => scenarios.check_concurrent("erase card", each("erase card", "dump card")))
+}
