@@ -3,6 +3,7 @@ import cli
 import io
 import system
 import ./chip { Chip, Socket }
+import ./darkroom
 import ./developer
 import ./everyday { Rewrites }
 import ./flash { Flash, Kib, Rig }
@@ -19,7 +20,7 @@ type Command =
   | dump(card: cli.File)                           // read the chip in the ordinary way
   | use(card: cli.File, Use)                       // fill the chip with other data, over and over
   | erase(card: cli.File)                          // erase the whole chip
-  | develop(card: cli.File)                        // time the cells, and reveal the greeting
+  | develop(card: cli.File, Viewing)               // time the cells, and reveal the greeting
 
 data Order {
   size: Kib = 512,  // the chip's size, at 8,192 cells a KiB
@@ -27,6 +28,10 @@ data Order {
 
 data Use {
   rewrites: Rewrites = 1000,  // how many times to rewrite every page
+}
+
+data Viewing {
+  plain: Bool,  // print just the greeting, byte for byte
 }
 
 Options is cli.Cli { command as "COMMAND" }
@@ -117,12 +122,12 @@ fn dump(card: Path) {
   io.with_stdout(add => add(hex_dump.format(contents)))
 }
 
-fn develop(card: Path) {
+fn develop(card: Path, is_plain: Bool) {
   claim never uses files except [files.read]
 
   socket = power_on(Chip.from_file(io.read(card)))
   developed = with Flash = take socket { developer.develop() }
-  io.with_stdout(add => add(developed.greeting))
+  if is_plain { io.with_stdout(add => add(developed.greeting)) } else { darkroom.show(developed) }
 }
 
 fn run(command: Command) {
@@ -132,7 +137,7 @@ fn run(command: Command) {
     :dump(card) => dump(card.path())
     :use(card, how) => use(card.path(), how.rewrites)
     :erase(card) => erase(card.path())
-    :develop(card) => develop(card.path())
+    :develop(card, viewing) => develop(card.path(), viewing.plain)
   }
 }
 

@@ -21,7 +21,7 @@ test "a card is written and developed, and developing leaves its file alone" wit
     }
 
     before = read_file_bytes("card")
-    expect run_command("develop card") == CommandResult { stdout: "Hooray!" }
+    expect run_command("develop card --plain") == CommandResult { stdout: "Hooray!" }
     expect read_file_bytes("card") == before
     expect before is some(contents) and not contents.contains("Hooray")
   })
@@ -30,7 +30,7 @@ test "a card is written and developed, and developing leaves its file alone" wit
 test "a greeting can come from standard input" with scenarios {
   with_tool(() => {
     expect run_command("write card --size 16", input: " 誕生日\r\n\t🎂\n").exit_code == 0
-    expect run_command("develop card") == CommandResult { stdout: " 誕生日\r\n\t🎂\n" }
+    expect run_command("develop card --plain") == CommandResult { stdout: " 誕生日\r\n\t🎂\n" }
   })
 }
 
@@ -92,10 +92,10 @@ test "a card's life: written, used, erased, developed, and at last worn out" wit
     expect run_command("dump card") == blank_dump
     expect run_command("use card") == CommandResult { stdout: "Rewrote every page 1,000 times.\n" }
     expect run_command("dump card").stdout.lines().size == 1025
-    expect run_command("develop card") == CommandResult { stdout: "Hooray!" }
+    expect run_command("develop card --plain") == CommandResult { stdout: "Hooray!" }
     expect run_command("erase card") == CommandResult { stdout: "Erased every page.\n" }
     expect run_command("dump card") == blank_dump
-    expect run_command("develop card") == CommandResult { stdout: "Hooray!" }
+    expect run_command("develop card --plain") == CommandResult { stdout: "Hooray!" }
     expect run_command("use card --rewrites 4294967295").exit_code == 0
     expect run_command("develop card") == unreadable
   })
@@ -129,4 +129,12 @@ test "whatever fails while erasing, the card is the old one or the new" with sce
 test "an erase and a dump at once act as if one ran after the other" with scenarios {
   set_time_limit(120s)
   with_used_card(() => scenarios.check_concurrent("erase card", each("erase card", "dump card")))
+}
+
+test "the card is drawn without color in a pipe" with scenarios {
+  with_tool(() => {
+    expect run_command("write card Hooray! --size 16").exit_code == 0
+    piped = run_command("develop card").stdout
+    expect piped.contains(" Hooray! ") and piped.contains("╭") and not piped.contains("\u{1b}")
+  })
 }
