@@ -1,9 +1,58 @@
 // Shows a developed card to its recipient.
+//
+// On a terminal the picture rises out of the grain, at the pace at which the votes really settled.
+// That's a replay: nothing is shown until the greeting has passed its checksum.
+import io
+import tasks
 import terminal
-import ./developer { Developed }
+import unix { Terminal }
+import ./developer { Developed, Stage }
 import ./picture { Picture }
+
+const time_per_stage = 130ms
+
+const clear_rest_of_row = "\u{1b}[K"
+const clear_below = "\u{1b}[J"
+fn cursor_up(rows: Size) -> Text { "\u{1b}[{rows}A" }
 
 pub fn show(developed: Developed) {
   has_color = terminal.palette(:output) is not :plain | :no_color
-  for line in Picture(developed.greeting).draw(has_color) { Console.print(line) }
+  card = Picture(developed.greeting)
+  stages = developed.stages()
+  bits = developed.layout.bits
+  last = stages.last() else panic("every chip has cells")
+  finished = card.draw(0, has_color) + [summary(last, bits)]
+
+  // The cursor rests on the row below the picture.
+  if can_redraw(finished.size + 1) {
+    for stage in stages {
+      lines = card.draw(1000 * stage.wrong_bits / bits, has_color) + [progress(stage, bits)]
+      io.write_stdout("{lines.join("\n")}{clear_rest_of_row}\n")
+      is_stopped = tasks.sleep(time_per_stage) is not :woke
+      io.write_stdout(cursor_up(lines.size))
+      if is_stopped or stage.wrong_bits == 0 { break }
+    }
+
+    io.write_stdout(clear_below)
+  }
+
+  for line in finished { Console.print(line) }
+}
+
+// Moving the cursor back over the picture only works if all of it is on the screen.
+fn can_redraw(rows_needed: Size) -> Bool {
+  terminal.palette(:output) is not :plain
+    and Terminal.size(:output) is :ok(columns, rows)
+    and columns > picture.columns
+    and rows >= rows_needed
+}
+
+fn progress(stage: Stage, bits: Size) -> Text {
+  percent = 100 * stage.wrong_bits / bits
+  "  {stage.cells.with_commas()} cells timed, {percent}% of bits astray…"
+}
+
+fn summary(last: Stage, bits: Size) -> Text {
+  mended = "{last.wrong_bits.with_commas()} of {bits.with_commas()} bits mended"
+  "  {last.cells.with_commas()} cells timed, {mended}."
 }

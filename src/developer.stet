@@ -5,7 +5,8 @@ import ./frame
 import ./layout { Layout }
 import ./stopwatch { Timings }
 
-pub data Developed { greeting: Text, layout: Layout, timings: Timings }
+pub type Developed { pub readonly greeting: Text, pub readonly layout: Layout, timings: Timings }
+  where @greeting.size <= @layout.room()
 
 // The chip was never written, or its greeting has worn away. There's no telling which.
 pub data Unreadable {}
@@ -30,6 +31,31 @@ pub fn develop() -> Developed fails Unreadable uses Flash {
   }
 
   fail Unreadable {}
+}
+
+// How many of the coded bits were wrong or undecided, once this many cells had been timed.
+pub data Stage { cells: Size, wrong_bits: Size }
+
+// Looks back at how the votes settled. The stages run from one copy of the frame to the whole chip.
+pub fn Developed.stages(self) -> List<Stage> {
+  leads = @timings.leads
+  coded = ecc.encode(frame.seal(@greeting, @layout.frame_size()))
+  var stages = List<Stage>(), votes = List.filled(@layout.bits, i32(0)), counted: Size = 0
+  while counted < leads.size {
+    // Noise shrinks with the square root of the count, so even progress takes ever longer steps.
+    end = min(max(counted + counted / 5, @layout.bits), leads.size)
+    add_votes(edit votes, @layout, leads[counted..end], counted)
+    counted = end
+
+    var wrong_bits: Size = 0
+    for at, bit in coded {
+      wrong_bits += Int(if bit { votes[at] <= 0 } else { votes[at] >= 0 })
+    }
+
+    stages.push(Stage { cells: 2 * counted, wrong_bits })
+  }
+
+  stages
 }
 
 // Adds each pair's lead to the vote on the bit that it holds.

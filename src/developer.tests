@@ -88,3 +88,11 @@ test "a fading greeting is exact until it's unreadable, and never garbled" {
   // The range does cross the point at which the greeting is lost.
   expect readable >= 10 and unreadable >= 10
 }
+
+test "the stages run from noise to the whole chip, where a faded card needs mending" {
+  (rewrites, is_mended) = each((u32(1), false), (u32(25_000), true))
+  stages = with Flash = used(rewrites, 1) { develop().stages() }
+  [first, .., last] = stages else panic("too few stages")
+  expect first.cells == 1024 and first.wrong_bits > 150
+  expect last.cells == 131_072 and (last.wrong_bits > 0) == is_mended
+}

@@ -138,3 +138,17 @@ test "the card is drawn without color in a pipe" with scenarios {
     expect piped.contains(" Hooray! ") and piped.contains("╭") and not piped.contains("\u{1b}")
   })
 }
+
+test "on a terminal, the card rises out of the grain" with scenarios {
+  with_tool(() => {
+    expect run_command("write card Hooray! --size 16").exit_code == 0
+    process = scenarios.start_command("develop card", has_terminal: true)
+    expect process.wait_for_exit(10s) == 0
+    frames = process.terminal_output().split_text("\u{1b}[13A").list()
+    [first, .., last] = frames else panic("nothing was redrawn")
+    expect frames.size > 10
+    expect first.contains("░") and not first.contains("Hooray!")
+    expect last.contains(" Hooray! ") and not last.contains("░")
+    expect last.contains("131,072 cells timed, 0 of 512 bits mended.")
+  })
+}

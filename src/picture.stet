@@ -1,5 +1,6 @@
 // Draws the card: a chip with a cake and the greeting on its lid.
 import printf
+import random
 import unicode
 import extra/ucd/breaks
 
@@ -53,15 +54,45 @@ fn wrapped(greeting: Str) -> List<Text> {
     .map(row => row.to_text())
 }
 
-pub fn Picture.draw(self, has_color: Bool) -> List<Text> {
+// How unclear the picture is: the share of its bits that are wrong, in thousandths. Noise has 500.
+pub type Grain = Int where 0 <= it <= 1000
+
+pub fn Picture.draw(self, grain: Grain, has_color: Bool) -> List<Text> {
+  // The seed is fixed, so that what has come through stays clear as the grain falls.
+  var rng = random.new(0)
   side = inked("│", :casing, has_color)
   var lines: List<Text> = [inked("  ╭{"─┸┸─".repeat(lid_columns / 4)}╮", :casing, has_color)]
   for row in @rows {
-    lines.push("  {side}{inked(row.text, row.ink, has_color)}{side}")
+    lines.push("  {side}{inked(grainy(row.text, grain, edit rng), row.ink, has_color)}{side}")
   }
 
   lines.push(inked("  ╰{"─┰┰─".repeat(lid_columns / 4)}╯", :casing, has_color))
   lines
+}
+
+// Each character comes through at a grain of its own. Until then it's a shade, and never a wrong
+// letter.
+fn grainy(text: Str, grain: Grain, edit rng: random.Rng) -> Text {
+  var shown = ""
+  for character in unicode.graphemes(text) {
+    is_space = character == " "
+    haze = grain - if is_space { rng.between(100, 700) } else { rng.between(10, 250) }
+    if haze <= 0 {
+      shown.add(character)
+    } else {
+      shown.add(shade(is_space, haze).repeat(unicode.display_width(character)))
+    }
+  }
+
+  shown
+}
+
+table shade(is_space: Bool, haze: Int) -> Str {
+  true  | 0..=120  => "·"
+  true  | _        => "░"
+  false | 0..=50   => "▓"
+  false | 51..=120 => "▒"
+  false | _        => "░"
 }
 
 fn inked(text: Str, ink: Ink, has_color: Bool) -> Text {

@@ -1,5 +1,5 @@
 test "the whole picture" {
-  expect Picture("Happy birthday!\n\n🎂 誕生日").draw(false) == [
+  expect Picture("Happy birthday!\n\n🎂 誕生日").draw(0, false) == [
     "  ╭─┸┸──┸┸──┸┸──┸┸──┸┸──┸┸──┸┸──┸┸──┸┸──┸┸──┸┸──┸┸──┸┸─╮",
     "  │                                                    │",
     "  │                 (   )   (   )   (                  │",
@@ -17,8 +17,12 @@ test "the whole picture" {
   ]
 }
 
-test "any greeting stays inside the frame, and can't command the terminal" (text: Text, times: u8) {
-  for line in Picture(text.repeat(times % 20)).draw(false) {
+test "any greeting stays inside the frame, and can't command the terminal" (
+  text: Text,
+  times: u8,
+  grain: Grain,
+) {
+  for line in Picture(text.repeat(times % 20)).draw(grain, false) {
     expect unicode.display_width(line) == columns
     expect not line.chars.any(c => c.is_unsafe_to_print())
   }
@@ -30,4 +34,19 @@ test "long lines and long words are wrapped, and nothing is lost" {
   expect wrapped("one\r\ntwo\tthree\n") == ["one", "two three"]
   expect wrapped("\u{1b}[2J") == ["\u{fffd}[2J"]
   expect wrapped("👨‍👩‍👧") == ["👨‍👩‍👧"]
+}
+
+test "as the grain falls, letters come through and stay, and none is ever wrong" {
+  greeting = "HappyBirthdayToYou"
+  var clear = 0
+  for step in reverse 0..=50 {
+    var rng = random.new(0)
+    shown = grainy(greeting, 10 * step, edit rng).char_list()
+    for at, c in shown { expect c == Char(greeting[at]) or c is '░' | '▒' | '▓' }
+    now_clear = shown.count(c => c is 'A'..='z')
+    expect now_clear >= clear and (step < 30 or now_clear == 0)
+    clear = now_clear
+  }
+
+  expect clear == greeting.size
 }
