@@ -4,6 +4,7 @@
 // charge, so that it reads as 1 again, and wears the cell a little. A worn cell charges faster.
 //
 // Each `dice` is 32 random bits. The arithmetic fits in 32 bits so that loops over cells vectorize.
+must not panic
 
 pub type Charge = u8
 

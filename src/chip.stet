@@ -83,6 +83,14 @@ pub Socket is Rig {
   }
 }
 
+// Whatever the chip has been through, a page that was just erased or cycled reads as blank.
+pub fn Socket.reads_blank_afterward(edit self, page: Size, data: Page, cycles: u32) -> Bool {
+  claim result
+
+  if cycles == 0 { @erase(page) } else { @cycle(page, data, cycles) }
+  @read(page) == flash.blank_page
+}
+
 // Returns 32 random bits for each index. Unlike a generator's, they can be made side by side.
 inline fn dice(key: u32, index: Size) -> u32 {
   var bits = key +% (u32.wrap(index) *% 0x9e37_79b9)
@@ -115,6 +123,8 @@ simd fn program_cells(
 simd fn erase_cells(edit charge: [Charge], edit wear: [Wear]) {
   require charge.size == page_cells, wear.size == page_cells
 
+  claim every i in 0..page_cells { charge[i] == 0 }
+
   for i in 0..page_cells {
     wear[i] = cell.aged(wear[i], if charge[i] > 0 { 1 } else { 0 })
     charge[i] = 0
@@ -124,11 +134,13 @@ simd fn erase_cells(edit charge: [Charge], edit wear: [Wear]) {
 simd fn read_cells(charge: [Charge], noise: u32) -> Page {
   require charge.size == page_cells
 
-  var data = flash.zero_page
+  claim if every i in 0..page_cells { charge[i] == 0 } { result == flash.blank_page }
+
+  var data = flash.blank_page
   for first in 0..page_cells by 32 {
-    var word: u32 = 0
+    var word = u32.max_value()
     for k in 0..32 {
-      word |= if cell.reads_blank(charge[first + k], dice(noise, first + k)) {
+      word ^= if not cell.reads_blank(charge[first + k], dice(noise, first + k)) {
         u32(1) << k
       } else {
         0
@@ -143,6 +155,8 @@ simd fn read_cells(charge: [Charge], noise: u32) -> Page {
 
 fn cycle_cells(edit charge: [Charge], edit wear: [Wear], data: Page, cycles: u32) {
   require charge.size == page_cells, wear.size == page_cells, cycles > 0
+
+  claim every i in 0..page_cells { charge[i] == 0 }
 
   for i in 0..page_cells {
     // A cell that the data leaves alone is still worn by the first erase, if it held a charge.

@@ -11,6 +11,9 @@ import ./hex_dump
 import ./layout
 import ./sender
 
+// A new card never replaces a file, and a change to a card is saved whole or not at all.
+claim never uses files except [files.read, io.save_new, io.update]
+
 // A birthday card, hidden as wear on a flash chip that reads as blank.
 data Options { command: Command }
 

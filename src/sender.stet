@@ -14,6 +14,13 @@ pub fn write(greeting: Str, size: Kib) uses Rig {
   // A greeting is never cut short to fit, and one that's refused causes no wear.
   claim if fails { Rig.cycle never called }
 
+  // Every page is cycled, and a cycle ends with an erase.
+  claim if succeeds {
+    Rig.cycle.calls.map(call => Int(call.args.page)) == range_list(0, flash.pages(size))
+  }
+
+  claim before Rig.cycle(_, _, count) { count > 0 }
+
   chosen = layout.layouts(size).first_where(each => greeting.size <= each.room())
     else fail TooLong {}
   coded = ecc.encode(frame.seal(greeting, chosen.frame_size()))
