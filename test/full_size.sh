@@ -42,6 +42,14 @@ expect_greeting card
 expect_exit 1 develop card
 grep -q unreadable err
 
+# The greeting would survive either of these alone, so neither one's wear may be lost.
+"$PROGRAM" write shared < greeting
+"$PROGRAM" use shared --rewrites 28000 &
+other=$!
+"$PROGRAM" use shared --rewrites 28000
+wait "$other"
+expect_exit 1 develop shared
+
 "$PROGRAM" blank unwritten
 expect_blank unwritten
 expect_exit 1 develop unwritten
