@@ -13,3 +13,15 @@
 5. Wear that's applied in bulk is the wear that the same cycles would cause one at a time.
 6. No command overwrites another file with a new card, or leaves me with half of one.
 7. A chip of a few million cells is written and developed in seconds, at a few bytes a cell.
+
+## Other rules
+- `write` and `blank` always start from a new chip, and refuse a name that's taken, even by a card.
+- A greeting is any UTF-8 text that isn't empty. One that doesn't fit is refused, and never cut short.
+- An unwritten card and a worn-out one get the same message, since the developer can't tell them apart.
+- Each run has fresh noise, so a card on the edge of fading may develop on one try and not the next.
+- `use` rewrites every page 1,000 times unless told otherwise, and leaves its last data on the chip.
+- A cell stops wearing at 65,535 cycles, and still stores data.
+- The picture centers and wraps the greeting, and shows a tab as a space and any other control
+  character or direction mark as U+FFFD. It's animated only if it fits on the terminal, and has no
+  color under NO_COLOR.
+- The card file holds each cell's wear count, so it's a puzzle and not a safe place for secrets.
