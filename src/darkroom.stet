@@ -36,7 +36,7 @@ pub fn show(developed: Developed) {
     io.write_stdout(clear_below)
   }
 
-  for line in finished { Console.print(line) }
+  io.with_stdout(add => add("{finished.join("\n")}\n"))
 }
 
 // Moving the cursor back over the picture only works if all of it is on the screen.

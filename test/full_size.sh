@@ -38,6 +38,13 @@ expect_blank card
 expect_blank card
 expect_greeting card
 
+# Output that is lost is an error.
+if [ -e /dev/full ]; then
+  code=0
+  "$PROGRAM" develop card > /dev/full 2> err || code=$?
+  [ "$code" = 2 ] || fail "a full disk gave exit code $code"
+fi
+
 "$PROGRAM" use card --rewrites 200000
 expect_exit 1 develop card
 grep -q unreadable err
