@@ -2,7 +2,7 @@
 import printf
 import random
 import unicode
-import extra/ucd/breaks
+import unicode/wrapping
 
 const text_columns = 46
 const lid_columns = 52
@@ -49,9 +49,27 @@ pub fn Picture.new(greeting: Str) -> Picture {
 fn wrapped(greeting: Str) -> List<Text> {
   safe =
     greeting.lines().map(line => printf.replace_control_chars(line.replace("\t", " "))).join("\n")
-  breaks
-    .wrap_with_measure(safe, F64(text_columns), text => F64(unicode.display_width(text)))
-    .map(row => row.to_text())
+  wrapping
+    .at_spaces(safe, F64(text_columns), text => F64(unicode.display_width(text)))
+    .flat_map(row => split_to_fit(row))
+}
+
+// Breaks a row that has no spaces to wrap at, as in a long address or in Chinese.
+fn split_to_fit(row: Str) -> List<Text> {
+  var rows = List<Text>(), current = "", used = 0
+  for character in unicode.graphemes(row) {
+    width = unicode.display_width(character)
+    if used + width > text_columns {
+      rows.push(replace(edit current, ""))
+      used = 0
+    }
+
+    current.add(character)
+    used += width
+  }
+
+  rows.push(current)
+  rows
 }
 
 // How unclear the picture is: the share of its bits that are wrong, in thousandths. Noise has 500.

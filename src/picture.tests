@@ -31,6 +31,7 @@ test "any greeting stays inside the frame, and can't command the terminal" (
 test "long lines and long words are wrapped, and nothing is lost" {
   expect wrapped("hip ".repeat(12) + "hooray") == ["hip ".repeat(11).trim(), "hip hooray"]
   expect wrapped("a".repeat(50)) == ["a".repeat(46), "aaaa"]
+  expect wrapped("a" + "誕".repeat(24)) == ["a" + "誕".repeat(22), "誕誕"]
   expect wrapped("one\r\ntwo\tthree\n") == ["one", "two three"]
   expect wrapped("\u{1b}[2J") == ["\u{fffd}[2J"]
   expect wrapped("👨‍👩‍👧") == ["👨‍👩‍👧"]
