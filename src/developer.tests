@@ -1,5 +1,8 @@
+import codec
+import sha256
 import ./chip { Chip, Socket }
 import ./everyday
+import ./first_edition
 import ./flash { Kib, Rig }
 import ./sender
 
@@ -22,6 +25,39 @@ test "a greeting comes back from either side of a frame's size" {
     developed = develop()
     expect developed.greeting == greeting and developed.layout.bits == bits
   }
+}
+
+fn sent(greeting: Str, size: Kib, serial: u32) -> Socket {
+  var socket = Socket(Chip(size, serial), 1)
+  coded = first_edition.coded_frame(greeting)
+  with Rig = edit socket {
+    for page in 0..flash.pages(size) {
+      Rig.cycle(page, first_edition.page_data(coded, page), first_edition.cycles)
+    }
+  }
+
+  socket
+}
+
+// Each digest is the SHA-256 of a real card in test/sent, once it's unzipped.
+test "a card that the first edition wrote is still developed" {
+  (greeting, size, serial, digest) = each(
+    (
+      "Happy birthday, Rosa!",
+      16,
+      u32(0x3743_346f),
+      "71305b1a9c1f948f9cafc43544a18bd1e032b6bd11db145b9261585d47604b0f",
+    ),
+    (
+      "誕生日おめでとう 🎂 and many more",
+      32,
+      u32(0x7964_0f2d),
+      "3e151c59b7176396b45e8e0f4812ed4264c983c4fd9affb29de430a570052089",
+    ),
+  )
+  card = sent(greeting, size, serial).chip.to_file()
+  expect codec.hex(sha256.sha256(card)) == digest
+  with Flash = Socket(Chip.from_file(card), 2) { expect develop().greeting == greeting }
 }
 
 test "a chip can be developed again" with Flash = written("Encore!", 16, 1) {

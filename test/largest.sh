@@ -4,6 +4,11 @@ set -eu
 
 seq -s ' ' 10000 | head -c 32757 > greeting
 "$PROGRAM" write card --size 16384 < greeting
+
+# The file ends with each cell's wear, which is what the first edition gave it for this greeting.
+wear=$(tail -c $((2 * 134217728)) card | cksum)
+[ "$wear" = "143445169 268435456" ] || { echo "other cells were worn"; exit 1; }
+
 "$PROGRAM" use card --rewrites 10000
 "$PROGRAM" erase card
 "$PROGRAM" dump card > dump
