@@ -38,6 +38,14 @@ pub fn Chip.from_file(contents: [u8]) -> Chip fails NotACard {
 
 fn Chip.first_cell(self, page: Size) -> Size { (page % @pages()) * page_cells }
 
+// Whether this is the same chip as before, and no cell has changed outside the page.
+spec fn Chip.differs_only_on(self, page: Size, before: Chip) -> Bool {
+  @size == before.size and @serial == before.serial and every i in 0..@charge.size {
+    i / page_cells == page % @pages()
+      or (@charge[i] == before.charge[i] and @wear[i] == before.wear[i])
+  }
+}
+
 // A chip with the power on. Its pulses and reads are noisy.
 pub type Socket { pub readonly chip: Chip, noise: random.Rng }
 
@@ -47,6 +55,8 @@ fn Socket.roll(edit self) -> u32 { u32.wrap(@noise.next()) }
 
 pub Socket is Flash {
   fn program(edit self, page: Size, data: Page, pulse: Pulse) {
+    claim @chip.differs_only_on(page, old @chip)
+
     first = @chip.first_cell(page)
     end = first + page_cells
     page_dice = dice(@chip.serial, first)
@@ -62,12 +72,16 @@ pub Socket is Flash {
   }
 
   fn erase(edit self, page: Size) {
+    claim @chip.differs_only_on(page, old @chip)
+
     first = @chip.first_cell(page)
     end = first + page_cells
     erase_cells(edit @chip.charge[first..end], edit @chip.wear[first..end])
   }
 
   fn read(edit self, page: Size) -> Page {
+    claim @chip == old @chip
+
     first = @chip.first_cell(page)
     noise = @roll()
     read_cells(@chip.charge[first..first + page_cells], noise)
@@ -76,10 +90,43 @@ pub Socket is Flash {
 
 pub Socket is Rig {
   fn cycle(edit self, page: Size, data: Page, cycles: u32) {
+    claim @chip.differs_only_on(page, old @chip)
+
+    // The result is exactly what these cycles would leave if they were made one at a time.
+    claim @chip == (old self).cycled_by_hand(page, data, cycles)
+
     if cycles == 0 { return }
     first = @chip.first_cell(page)
     end = first + page_cells
     cycle_cells(edit @chip.charge[first..end], edit @chip.wear[first..end], data, cycles)
+  }
+}
+
+// Returns the chip as it would be after these cycles, made one at a time through its pins.
+fn Socket.cycled_by_hand(self, page: Size, data: Page, cycles: u32) -> Chip {
+  claim never panics
+  claim terminates
+  claim result.is_cycled(@chip, page, data, cycles)
+
+  var socket = copy self
+  for done in 0..cycles {
+    invariant socket.chip.is_cycled(@chip, page, data, done)
+
+    socket.program(page, data, cell.full_pulse)
+    socket.erase(page)
+  }
+
+  socket.chip
+}
+
+// Whether this is what the cycles make of the chip. A cell that the data leaves alone is only worn
+// by the first erase, and only if it held a charge.
+spec fn Chip.is_cycled(self, before: Chip, page: Size, data: Page, cycles: Int) -> Bool {
+  first = before.first_cell(page)
+  if cycles == 0 { return self == before }
+  @differs_only_on(page, before) and every i in 0..page_cells {
+    added = if flash.is_set(data, i) { Int(before.charge[first + i] > 0) } else { cycles }
+    @charge[first + i] == 0 and @wear[first + i] == min(before.wear[first + i] + added, 65_535)
   }
 }
 
@@ -99,6 +146,15 @@ inline fn dice(key: u32, index: Size) -> u32 {
   bits ^ (bits >> 16)
 }
 
+// A pulse leaves a spared cell alone and drains no cell, and a full one charges all the others.
+spec fn is_programmed(before: Charge, after: Charge, is_spared: Bool, pulse: Pulse) -> Bool {
+  if is_spared {
+    after == before
+  } else {
+    after >= before and (pulse < cell.full_pulse or after > 0)
+  }
+}
+
 simd fn program_cells(
   edit charge: [Charge],
   wear: [Wear],
@@ -109,10 +165,27 @@ simd fn program_cells(
 ) {
   require charge.size == page_cells, wear.size == page_cells
 
+  claim every i in 0..page_cells {
+    is_programmed((old charge)[i], charge[i], flash.is_set(data, i), pulse)
+  }
+
   for first in 0..page_cells by 32 {
+    invariant every i in 0..first {
+      is_programmed((old charge)[i], charge[i], flash.is_set(data, i), pulse)
+    }
+
+    invariant every i in first..page_cells { charge[i] == (old charge)[i] }
+
     word = data.load_le32(first / 8)
     for k in 0..32 {
+      invariant every j in 0..first + k {
+        is_programmed((old charge)[j], charge[j], flash.is_set(data, j), pulse)
+      }
+
+      invariant every j in first + k..page_cells { charge[j] == (old charge)[j] }
+
       i = first + k
+      prove (word & (u32(1) << k) != 0) == flash.is_set(data, i) by { cases k }
       speed = cell.worn_speed(cell.natural_speed(page_dice, dice(page_dice, i)), wear[i])
       after = cell.pulsed(charge[i], speed, pulse, dice(noise, i))
       charge[i] = if word & (u32(1) << k) == 0 { after } else { charge[i] }
@@ -124,6 +197,9 @@ simd fn erase_cells(edit charge: [Charge], edit wear: [Wear]) {
   require charge.size == page_cells, wear.size == page_cells
 
   claim every i in 0..page_cells { charge[i] == 0 }
+  claim every i in 0..page_cells {
+    wear[i] == min((old wear)[i] + Int((old charge)[i] > 0), 65_535)
+  }
 
   for i in 0..page_cells {
     wear[i] = cell.aged(wear[i], if charge[i] > 0 { 1 } else { 0 })
@@ -157,6 +233,12 @@ fn cycle_cells(edit charge: [Charge], edit wear: [Wear], data: Page, cycles: u32
   require charge.size == page_cells, wear.size == page_cells, cycles > 0
 
   claim every i in 0..page_cells { charge[i] == 0 }
+  claim every i in 0..page_cells {
+    wear[i] == min(
+      (old wear)[i] + if flash.is_set(data, i) { Int((old charge)[i] > 0) } else { cycles },
+      65_535,
+    )
+  }
 
   for i in 0..page_cells {
     // A cell that the data leaves alone is still worn by the first erase, if it held a charge.

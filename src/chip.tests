@@ -64,6 +64,16 @@ test "cycling in bulk leaves the chip as cycling by hand does" (
   expect bulk.chip == by_hand.chip
 }
 
+test "the sender's 5,000 cycles in bulk leave the chip as they do by hand" {
+  set_time_limit(120s)
+  var socket = Socket(Chip(16, 9), 1)
+  with Flash = edit socket { Flash.program(1, random_page(2), 40) }
+  by_hand = socket.cycled_by_hand(1, random_page(3), 5000)
+  with Rig = edit socket { Rig.cycle(1, random_page(3), 5000) }
+  expect socket.chip == by_hand
+  expect Set.of(by_hand.wear) == Set.of([u16(0), 1, 5000])
+}
+
 test "the vector loops agree with plain ones" (
   seed: u64,
   pulse: Pulse,
