@@ -14,24 +14,63 @@ Chip is Bytes { is_saved = true }
 
 // Returns a chip that's fresh from the factory.
 pub fn Chip.new(size: Kib, serial: u32) -> Chip {
+  claim result.is_erased()
+
   cells = flash.cells(size)
   Chip { size, serial, charge: List.filled(cells, 0), wear: List.filled(cells, 0) }
 }
 
-pub fn Chip.pages(self) -> Size { flash.pages(@size) }
+pub fn Chip.pages(self) -> Size {
+  claim result * page_cells == @charge.size
+
+  flash.pages(@size)
+}
+
+// Whether no cell holds any charge. It goes page by page, as the loops that it's claimed of do.
+pub spec fn Chip.is_erased(self) -> Bool {
+  every page in 0..@pages() { @is_page_erased(page) }
+}
+
+pub spec fn Chip.is_page_erased(self, page: Size) -> Bool {
+  every i in 0..page_cells { @charge[@first_cell(page) + i] == 0 }
+}
+
+// Whether every page that was erased before still is.
+pub spec fn Chip.stays_erased(self, before: Chip) -> Bool {
+  every page in 0..@pages() {
+    if before.is_page_erased(page) { @is_page_erased(page) }
+  }
+}
 
 const file_signature = "wornflash card\n"
 
 pub data NotACard {}
 
+// Whether these are the contents of this chip's card file.
+pub spec fn Chip.is_saved_as(self, contents: [u8]) -> Bool {
+  contents.starts_with(file_signature) and bytes.spells(contents[file_signature.size..], self)
+}
+
+pub spec fn is_blank_card(contents: [u8]) -> Bool {
+  any saved: Chip { saved.is_saved_as(contents) and saved.is_erased() }
+}
+
 // Returns the contents of a card file.
 pub fn Chip.to_file(self) -> List<u8> {
+  claim @is_saved_as(result)
+  claim if @is_erased() { is_blank_card(result) }
+
   var contents = copy file_signature.bytes
   bytes.encode_to(self, edit contents)
   contents
 }
 
 pub fn Chip.from_file(contents: [u8]) -> Chip fails NotACard {
+  // A saved chip comes back with every cell as it was.
+  claim every saved: Chip {
+    if saved.is_saved_as(contents) { succeeds and result == saved }
+  }
+
   encoded = contents.strip_prefix(file_signature) else fail NotACard {}
   bytes.try_decode<Chip>(encoded) else fail NotACard {}
 }
@@ -73,6 +112,7 @@ pub Socket is Flash {
 
   fn erase(edit self, page: Size) {
     claim @chip.differs_only_on(page, old @chip)
+    claim @chip.is_page_erased(page) and @chip.stays_erased(old @chip)
 
     first = @chip.first_cell(page)
     end = first + page_cells
@@ -81,6 +121,9 @@ pub Socket is Flash {
 
   fn read(edit self, page: Size) -> Page {
     claim @chip == old @chip
+
+    // No amount of wear or noise shows on an erased page.
+    claim if @chip.is_page_erased(page) { result == flash.blank_page }
 
     first = @chip.first_cell(page)
     noise = @roll()
@@ -91,6 +134,7 @@ pub Socket is Flash {
 pub Socket is Rig {
   fn cycle(edit self, page: Size, data: Page, cycles: u32) {
     claim @chip.differs_only_on(page, old @chip)
+    claim (cycles == 0 or @chip.is_page_erased(page)) and @chip.stays_erased(old @chip)
 
     // The result is exactly what these cycles would leave if they were made one at a time.
     claim @chip == (old self).cycled_by_hand(page, data, cycles)
@@ -128,14 +172,6 @@ spec fn Chip.is_cycled(self, before: Chip, page: Size, data: Page, cycles: Int) 
     added = if flash.is_set(data, i) { Int(before.charge[first + i] > 0) } else { cycles }
     @charge[first + i] == 0 and @wear[first + i] == min(before.wear[first + i] + added, 65_535)
   }
-}
-
-// Whatever the chip has been through, a page that was just erased or cycled reads as blank.
-pub fn Socket.reads_blank_afterward(edit self, page: Size, data: Page, cycles: u32) -> Bool {
-  claim result
-
-  if cycles == 0 { @erase(page) } else { @cycle(page, data, cycles) }
-  @read(page) == flash.blank_page
 }
 
 // Returns 32 random bits for each index. Unlike a generator's, they can be made side by side.

@@ -2,7 +2,7 @@
 import cli
 import io
 import system
-import ./chip { Chip, Socket }
+import ./chip { Chip, Socket, is_blank_card }
 import ./darkroom
 import ./developer
 import ./everyday { Rewrites }
@@ -13,6 +13,9 @@ import ./sender
 
 // A new card never replaces a file, and a change to a card is saved whole or not at all.
 claim never uses files except [files.read, io.save_new, io.update]
+
+// Every new card is blank, whether or not it has a greeting.
+claim before io.save_new(_, contents, _) { is_blank_card(contents) }
 
 // A birthday card, hidden as wear on a flash chip that reads as blank.
 data Options { command: Command }
@@ -90,6 +93,12 @@ fn blank(card: Path, size: Kib) {
 fn update_card(card: Path, work: pure fn(edit Socket)) {
   seed = fresh_seed()
   io.update(card, contents => {
+    // What's saved is a chip's file, and it only ever replaces a card.
+    claim if succeeds { last Chip.to_file returned file and file == result }
+    claim if succeeds {
+      any Chip.from_file(read) returned _ { contents == read }
+    }
+
     saved = contents else fail io.error(card, :missing)
     var socket = Socket(Chip.from_file(saved), seed)
     work(edit socket)
@@ -107,21 +116,42 @@ fn use(card: Path, rewrites: Rewrites) {
   Console.print("Rewrote every page {Int(rewrites).with_noun("time", "times")}.")
 }
 
-fn erase(card: Path) {
-  update_card(card, (edit socket) => {
-    pages = socket.chip.pages()
-    with Flash = edit socket { everyday.erase(pages) }
-  })
+fn erase_chip(edit socket: Socket) {
+  claim socket.chip.is_erased()
 
+  pages = socket.chip.pages()
+  with Flash = edit socket { everyday.erase(pages) }
+}
+
+fn erase(card: Path) {
+  // Whatever was on the card, the one that's saved is blank.
+  claim every Chip.to_file(_) returned contents { is_blank_card(contents) }
+
+  update_card(card, (edit socket) => erase_chip(edit socket))
   Console.print("Erased every page.")
+}
+
+fn read_chip(take socket: Socket) -> List<u8> {
+  claim result.size == socket.chip.pages() * flash.page_bytes
+  claim if socket.chip.is_erased() {
+    every byte in result { byte == 0xff }
+  }
+
+  pages = socket.chip.pages()
+  with Flash = take socket { everyday.read(pages) }
 }
 
 fn dump(card: Path) {
   claim never uses files except [files.read]
 
-  socket = power_on(Chip.from_file(io.read(card)))
-  pages = socket.chip.pages()
-  contents = with Flash = take socket { everyday.read(pages) }
+  // All that's read from a blank card is ff.
+  claim before hex_dump.format(contents) {
+    any io.read(path, _) returned file {
+      path == card and (not is_blank_card(file) or every byte in contents { byte == 0xff })
+    }
+  }
+
+  contents = read_chip(power_on(Chip.from_file(io.read(card))))
   io.with_stdout(add => add(hex_dump.format(contents)))
 }
 
