@@ -11,8 +11,8 @@ pub type Developed { pub readonly greeting: Text, pub readonly layout: Layout, t
 // The chip was never written, or its greeting has worn away. There's no telling which.
 pub data Unreadable {}
 
-// It takes no arguments and may use no other port, so the pins are all that it has to go on.
-pub fn develop() -> Developed fails Unreadable uses Flash {
+// It takes no arguments and may use no other operation, so the pins are all that it has to go on.
+pub fn develop() -> Developed fails Unreadable uses Flash.program, Flash.erase, Flash.read {
   // The greeting is one that a frame's checksum vouched for.
   claim if succeeds {
     any frame.unseal(_) returned some(checked) { checked == result.greeting }

@@ -13,6 +13,7 @@ import ./sender
 
 // A new card never replaces a file, and a change to a card is saved whole or not at all.
 claim never uses files except [files.read, io.save_new, io.update]
+claim never uses io.update except [update_card]
 
 // Every new card is blank, whether or not it has a greeting.
 claim before io.save_new(_, contents, _) { is_blank_card(contents) }
@@ -73,6 +74,9 @@ fn too_long(length: Size, size: Kib) -> Refused {
 }
 
 fn write(card: Path, greeting: Str, size: Kib) {
+  claim never uses files except [io.save_new]
+  claim if succeeds { io.save_new(card) returned _ }
+
   var socket = power_on(new_chip(size))
   with Rig = edit socket { sender.write(greeting, size) } catch _ {
     fail too_long(greeting.size, size)
@@ -85,12 +89,17 @@ fn write(card: Path, greeting: Str, size: Kib) {
 }
 
 fn blank(card: Path, size: Kib) {
+  claim never uses files except [io.save_new]
+  claim if succeeds { io.save_new(card) returned _ }
+
   io.save_new(card, new_chip(size).to_file())
   Console.print("Made an unwritten chip of {flash.cells(size).with_commas()} cells.")
 }
 
 // Puts the card's chip in the socket, and saves what the work has done to it.
 fn update_card(card: Path, work: pure fn(edit Socket)) {
+  claim if succeeds { io.update(card) returned _ }
+
   seed = fresh_seed()
   io.update(card, contents => {
     // What's saved is a chip's file, and it only ever replaces a card.
@@ -157,6 +166,14 @@ fn dump(card: Path) {
 
 fn develop(card: Path, is_plain: Bool) {
   claim never uses files except [files.read]
+
+  // Nothing is printed until a greeting has been developed, and --plain prints exactly that.
+  claim never uses Stdout except [io.with_stdout, darkroom.show]
+  claim before io.with_stdout(_) { developer.develop returned _ }
+  claim before darkroom.show(_) { developer.develop returned _ }
+  claim if succeeds and is_plain {
+    any developer.develop returned developed { io.printed() == developed.greeting }
+  }
 
   socket = power_on(Chip.from_file(io.read(card)))
   developed = with Flash = take socket { developer.develop() }
