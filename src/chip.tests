@@ -39,6 +39,27 @@ test "a short pulse flips more cells of a worn page than of the same page when n
   expect 1000 < few and few + 600 < many < 3200
 }
 
+// Returns what a new chip's page reads after pulses that flip about half of its cells.
+fn half_programmed(serial: u32, page: Size, seed: u64) -> Page {
+  with Flash = Socket(Chip(16, serial), seed) {
+    for _ in 0..25 { Flash.program(page, flash.zero_page, 4) }
+    Flash.read(page)
+  }
+}
+
+fn disagreements(a: Page, b: Page) -> Int {
+  List.filled_by(flash.page_bytes, at => Int((a[at] ^ b[at]).count_ones())).sum()
+}
+
+test "which cells are quick depends on the chip and the page, and each try is noisy" {
+  first = half_programmed(1, 0, 1)
+  expect 600 < disagreements(first, half_programmed(1, 0, 2)) < 1000
+
+  // Unrelated pages disagree on about half of their 4,096 cells.
+  expect 1800 < disagreements(first, half_programmed(2, 0, 2)) < 2300
+  expect 1800 < disagreements(first, half_programmed(1, 1, 2)) < 2300
+}
+
 test "cycling in bulk leaves the chip as cycling by hand does" (
   seed: u64,
   leftover_pulse: Pulse,

@@ -101,6 +101,43 @@ test "a card's life: written, used, erased, developed, and at last worn out" wit
   })
 }
 
+fn saved_chip(path: Str) -> Chip {
+  Chip.from_file(read_file_bytes(path) else panic("there's no such file")) catch _ {
+    panic("that isn't a card")
+  }
+}
+
+// Returns what a chip reads after a pulse that flips about half of its cells. The noise is fixed.
+fn quick_cells(take chip: Chip) -> flash.Page {
+  with Flash = Socket(chip, 1) {
+    Flash.program(0, flash.zero_page, 100)
+    Flash.read(0)
+  }
+}
+
+test "each new card has cells of its own" with scenarios {
+  (command, greeting) = each(("write", "Hooray!"), ("blank", ""))
+  with_tool(() => {
+    for card in ["one", "two"] {
+      expect run_command("{command} {card} --size 16 {greeting}").exit_code == 0
+    }
+
+    expect quick_cells(saved_chip("one")) != quick_cells(saved_chip("two"))
+  })
+}
+
+test "each run has fresh noise and fresh data" with scenarios {
+  var socket = Socket(Chip(16, 1), 2)
+  with Flash = edit socket { Flash.program(0, flash.zero_page, 100) }
+  with_tool(() => {
+    for card in ["one", "two"] { scenarios.write_file(card, socket.chip.to_file()) }
+    expect run_command("dump one").stdout != run_command("dump two").stdout
+
+    for card in ["one", "two"] { expect run_command("use {card} --rewrites 1").exit_code == 0 }
+    expect run_command("dump one").stdout != run_command("dump two").stdout
+  })
+}
+
 test "use, erase and dump need a card" with scenarios {
   command = each("use", "erase", "dump")
   with_tool(() => {
