@@ -168,6 +168,45 @@ test "an erase and a dump at once act as if one ran after the other" with scenar
   with_used_card(() => scenarios.check_concurrent("erase card", each("erase card", "dump card")))
 }
 
+fn with_written_card(scene: fn()) {
+  var socket = Socket(Chip(16, 1), 2)
+  with Rig = edit socket { sender.write("Hooray!", 16) } catch _ { panic("it fits") }
+  with_tool(() => {
+    scenarios.write_file("card", socket.chip.to_file())
+    scene()
+  })
+}
+
+test "whatever fails while using, the card is the old one or the new" with scenarios {
+  set_time_limit(120s)
+  with_written_card(() => scenarios.check_all_or_nothing("use card"))
+}
+
+// A million rewrites wear any greeting away, so it only comes back if they were lost.
+test "wear isn't lost to a command that read the card before it was saved" with scenarios {
+  set_time_limit(120s)
+  other = each("erase card", "use card --rewrites 1")
+  with_written_card(() => {
+    scenarios.check_concurrent(other, "use card --rewrites 1000000", reads: [
+      "develop card --plain",
+    ])
+  })
+}
+
+test "whatever fails while making a blank card, there's a whole card or none" with scenarios {
+  set_time_limit(120s)
+  with_tool(() => scenarios.check_all_or_nothing("blank card --size 16", reads: ["dump card"]))
+}
+
+test "a new card never replaces another card" with scenarios {
+  with_written_card(() => {
+    before = read_file_bytes("card")
+    expect run_command("write card hi --size 16") == refusal(`"card": it already exists`)
+    expect run_command("blank card --size 16") == refusal(`"card": it already exists`)
+    expect read_file_bytes("card") == before
+  })
+}
+
 test "the card is drawn without color in a pipe" with scenarios {
   with_tool(() => {
     expect run_command("write card Hooray! --size 16").exit_code == 0
