@@ -11,17 +11,37 @@ const contents_per_page: u32 = 16
 
 // Erases and rewrites every page this many times with random data, and leaves the last of it there.
 pub fn use(pages: Size, rewrites: Rewrites, seed: u64) uses Flash, Rig {
+  // Each page is erased and programmed once by hand, and gets the rest of its rewrites in bulk.
+  claim Flash.erase.calls.map(call => Int(call.args.page)) == range_list(0, pages)
+  claim Flash.program.calls.map(call => Int(call.args.page)) == range_list(0, pages)
+  claim every page in 0..pages { bulk_cycles(Rig.cycle.calls, page) == rewrites - 1 }
+
   var rng = random.new(seed)
   for page in 0..pages {
+    invariant every other: Int {
+      bulk_cycles(Rig.cycle.calls, other) == if 0 <= other < page { rewrites - 1 } else { 0 }
+    }
+
     Flash.erase(page)
     var left = rewrites - 1
-    for batches in reverse 1..=contents_per_page {
+    for batches in reverse 1..contents_per_page + 1 {
+      invariant batches > 1 or left == 0
+      invariant bulk_cycles(Rig.cycle.calls, page) + left == rewrites - 1
+      invariant every other: Int {
+        other == page
+          or bulk_cycles(Rig.cycle.calls, other) == if 0 <= other < page { rewrites - 1 } else { 0 }
+      }
+
       Rig.cycle(page, random_page(edit rng), left / batches)
       left -= left / batches
     }
 
     Flash.program(page, random_page(edit rng), cell.full_pulse)
   }
+}
+
+spec fn bulk_cycles(calls: [CallOf<Rig.cycle>], page: Int) -> Int {
+  calls.sum(call => if call.args.page == page { Int(call.args.cycles) } else { 0 })
 }
 
 fn random_page(edit rng: random.Rng) -> Page {

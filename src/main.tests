@@ -126,6 +126,27 @@ test "each new card has cells of its own" with scenarios {
   })
 }
 
+// After a header of 34 bytes, a card file has two bytes of wear for each cell.
+fn mean_wear_by_page(path: Str) -> List<Int> {
+  contents = read_file_bytes(path) else panic("there's no such file")
+  contents[34..34 + 2 * flash.cells(16)].chunks(2 * flash.page_cells).map(page => {
+    page.chunks(2).map(wear => Int(wear.load_le16(0))).sum() / flash.page_cells
+  })
+}
+
+// Random data programs half of the cells, give or take 0.2% of the rewrites on a page's average.
+test "use wears every page by the rewrites that were asked for, and erase by one" with scenarios {
+  with_tool(() => {
+    expect run_command("blank card --size 16").exit_code == 0
+    expect run_command("use card --rewrites 10000").exit_code == 0
+    used = mean_wear_by_page("card")
+    expect used.size == 32 and used.all(wear => 4880 < wear < 5120)
+
+    expect run_command("erase card").exit_code == 0
+    for page, wear in mean_wear_by_page("card") { expect used[page] <= wear <= used[page] + 1 }
+  })
+}
+
 test "each run has fresh noise and fresh data" with scenarios {
   var socket = Socket(Chip(16, 1), 2)
   with Flash = edit socket { Flash.program(0, flash.zero_page, 100) }
