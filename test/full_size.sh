@@ -32,8 +32,8 @@ expect_greeting card
 [ $(($(date +%s) - start)) -le 10 ] || fail "writing and developing took over 10 seconds"
 expect_blank card
 
-# The file ends with each cell's wear, which is what the first edition gave it for this greeting.
-[ "$(tail -c $((2 * 4194304)) card | cksum)" = "3986765826 8388608" ] || fail "other cells were worn"
+# After the serial number, which ends at byte 29, the file is what the first edition wrote.
+[ "$(tail -c +30 card | cksum)" = "1750891149 12582924" ] || fail "other cells were worn"
 
 "$PROGRAM" use card --rewrites 10000
 [ "$(wc -c < card)" -le $((4 * 4194304 + 100)) ] || fail "the card has over 4 bytes a cell"

@@ -5,9 +5,9 @@ set -eu
 seq -s ' ' 10000 | head -c 32757 > greeting
 "$PROGRAM" write card --size 16384 < greeting
 
-# The file ends with each cell's wear, which is what the first edition gave it for this greeting.
-wear=$(tail -c $((2 * 134217728)) card | cksum)
-[ "$wear" = "143445169 268435456" ] || { echo "other cells were worn"; exit 1; }
+# After the serial number, which ends at byte 29, the file is what the first edition wrote.
+cells=$(tail -c +30 card | cksum)
+[ "$cells" = "1349982722 402653198" ] || { echo "other cells were worn"; exit 1; }
 
 "$PROGRAM" use card --rewrites 10000
 "$PROGRAM" erase card
