@@ -1,5 +1,6 @@
 import codec
 import sha256
+import ./cell
 import ./chip { Chip, Socket }
 import ./everyday
 import ./first_edition
@@ -73,6 +74,33 @@ test "a greeting survives the loss of half its pages"
   stride = each(1, 2)
   for i in 0..16 { Rig.cycle(i * stride, flash.zero_page, 100_000) }
   expect develop().greeting == "Still here"
+}
+
+// A chip of 32 pages with no noise, whose cells are all alike except on one page. There the cells
+// that the stencil wears flip a lap early.
+type OneGoodPage { page: Size, stencil: flash.Page, elapsed: [Int; 32] = [0; 32] }
+
+OneGoodPage is Flash {
+  fn program(edit self, page: Size, _data: flash.Page, pulse: cell.Pulse) {
+    @elapsed[page % 32] += Int(pulse)
+  }
+
+  fn erase(edit self, page: Size) { @elapsed[page % 32] = 0 }
+
+  fn read(self, page: Size) -> flash.Page {
+    match @elapsed[page % 32] {
+      0..=95 => flash.blank_page
+      96..=99 => if page == @page { @stencil } else { flash.blank_page }
+      else => flash.zero_page
+    }
+  }
+}
+
+test "every page has a say, so any one that's clear is enough" {
+  set_time_limit(120s)
+  page = each(0..32)
+  stencil = first_edition.page_data(first_edition.coded_frame("Still here"), page)
+  with Flash = OneGoodPage { page, stencil } { expect develop().greeting == "Still here" }
 }
 
 // Text does this: the top bit of each byte is always 0, so that column takes all of the wear.

@@ -9,6 +9,25 @@ test "a chip's size is found through its pins, whatever data it holds" {
   }
 }
 
+// A chip that only remembers which of its pages are programmed, so that it can be of any size.
+type Marks { pages: Size, programmed: Set<Size> = Set() }
+
+Marks is Flash {
+  fn program(edit self, page: Size, _data: Page, _pulse: Pulse) { @programmed.add(page % @pages) }
+  fn erase(edit self, page: Size) { _ = @programmed.swap_remove(page % @pages) }
+
+  fn read(self, page: Size) -> Page {
+    if @programmed.has(page % @pages) { flash.zero_page } else { flash.blank_page }
+  }
+}
+
+test "every size of chip is found, whether it's blank or full" {
+  size: Kib = 16 << each(0..=10)
+  pages = flash.pages(size)
+  programmed = Set.of(List.filled_by(each(0, pages), page => Size(page)))
+  with Flash = Marks { pages, programmed } { expect find_size() == size }
+}
+
 test "worn cells lead on average, and the chip is left blank"
     with Flash, Rig = Socket(Chip(16, 1), 2) {
   Rig.cycle(1, [0b1010_1010; flash.page_bytes], 5000)
@@ -39,6 +58,6 @@ Ramp is Flash {
 }
 
 test "a cell's time is the number of laps that it lasts" with Flash = Ramp {} {
-  times = time_page(0)
+  times = time_page(each(0, 1, 32_767))
   expect [0, 68, 69, 72, 73, 128, 129, 4095].map(n => times[n]) == [0, 0, 1, 1, 2, 15, 16, 16]
 }
