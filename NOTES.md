@@ -22,6 +22,6 @@
 - `use` rewrites every page 1,000 times unless told otherwise, and leaves its last data on the chip.
 - A cell stops wearing at 65,535 cycles, and still stores data.
 - The picture centers and wraps the greeting, and shows a tab as a space and any other control
-  character or direction mark as U+FFFD. It's animated only if it fits on the terminal, and has no
-  color under NO_COLOR.
+  character or direction mark as U+FFFD. It leaves out a byte order mark at the start. It's animated
+  only if it fits on the terminal, and has no color under NO_COLOR.
 - The card file holds each cell's wear count, so it's a puzzle and not a safe place for secrets.

@@ -16,6 +16,8 @@ const clear_below = "\u{1b}[J"
 fn cursor_up(rows: Size) -> Text { "\u{1b}[{rows}A" }
 
 pub fn show(developed: Developed) {
+  claim before Picture.new(greeting) { greeting == developed.greeting }
+
   has_color = terminal.palette(:output) is not :plain | :no_color
   card = Picture(developed.greeting)
   stages = developed.stages()

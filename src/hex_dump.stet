@@ -32,3 +32,10 @@ test "rows that repeat are starred, and the next that differs is shown" {
     "000050",
   ]
 }
+
+test "one programmed cell is enough to keep a chip from looking blank" {
+  blank = List.filled(48, u8(0xff))
+  var contents = copy blank
+  contents[each(0..48)] ^= u8(1) << each(0, 7)
+  expect format(contents) != format(blank)
+}

@@ -55,6 +55,11 @@ fn power_on(take chip: Chip) -> Socket { Socket(chip, fresh_seed()) }
 fn new_chip(size: Kib) -> Chip { Chip(size, u32.wrap(fresh_seed())) }
 
 fn read_greeting(argument: Text?) -> Text {
+  // A greeting from standard input is all of it, byte for byte.
+  claim if succeeds and argument is none {
+    any io.read_stdin returned typed { typed == result.bytes }
+  }
+
   // An argument's invalid bytes arrive as escapes, which would be a different greeting.
   typed = if argument is some(text) { system.raw_name_bytes(text) } else { io.read_stdin() }
   greeting = typed.into_text() else fail Refused { message: "the greeting isn't UTF-8" }

@@ -34,6 +34,16 @@ test "a greeting can come from standard input" with scenarios {
   })
 }
 
+test "a greeting keeps its spaces, whether it's an argument or standard input" with scenarios {
+  greeting = " a  b\t\u{a0}e\u{301} \n\n"
+  with_tool(() => {
+    expect run_command("write typed --size 16 '{greeting}'").exit_code == 0
+    expect run_command("write piped --size 16", input: greeting).exit_code == 0
+    expect run_command("develop typed --plain") == CommandResult { stdout: greeting }
+    expect run_command("develop piped --plain") == CommandResult { stdout: greeting }
+  })
+}
+
 test "an unwritten card is unreadable" with scenarios {
   with_tool(() => {
     expect run_command("blank card --size 16")

@@ -33,8 +33,42 @@ test "long lines and long words are wrapped, and nothing is lost" {
   expect wrapped("a".repeat(50)) == ["a".repeat(46), "aaaa"]
   expect wrapped("a" + "誕".repeat(24)) == ["a" + "誕".repeat(22), "誕誕"]
   expect wrapped("one\r\ntwo\tthree\n") == ["one", "two three"]
+  expect wrapped("\u{feff}one\rtwo") == ["one\u{fffd}two"]
   expect wrapped("\u{1b}[2J") == ["\u{fffd}[2J"]
   expect wrapped("👨‍👩‍👧") == ["👨‍👩‍👧"]
+}
+
+// Returns what a reader would take from the text, which leaves out its spaces and line breaks.
+fn marks(text: Str) -> List<Char> {
+  text.replace("\r\n", "\n").char_list().filter(c => c is not ' ' | '\t' | '\n')
+}
+
+// Returns what's on the lid, below the cake.
+fn lettering(greeting: Str) -> Text {
+  lines = Picture(greeting).draw(0, false)
+  lines[8..lines.size - 1].map(line => copy line.trim_prefix("  │").trim_suffix("│")).join("\n")
+}
+
+type Piece = text(Text) | word(u8) | wide_word(u8) | space | line_break
+
+test "the picture shows all of any greeting, in order" (pieces: List<Piece>) {
+  greeting = pieces
+    .map(piece => match piece {
+      :text(text) => copy text
+      :word(length) => "abcdefg".repeat(20).first_bytes(length % 100) + "."
+      :wide_word(length) => "誕🎂".repeat(length % 30)
+      :space => " "
+      :line_break => "\n"
+    })
+    .join("")
+  expected = marks(greeting.trim_prefix("\u{feff}"))
+    .map(c => if c.is_unsafe_to_print() { '\u{fffd}' } else { c })
+  expect marks(lettering(greeting)) == expected
+}
+
+test "the picture shows all of the longest greeting" {
+  greeting = List.filled_by(10_000, n => "{n}").join(" ").first_bytes(32_757)
+  expect marks(lettering(greeting)) == marks(greeting)
 }
 
 test "as the grain falls, letters come through and stay, and none is ever wrong" {
