@@ -214,6 +214,7 @@ simd fn program_cells(
 
     word = data.load_le32(first / 8)
     for k in 0..32 {
+      // The cells up to this one have had their pulse, and the rest are untouched.
       invariant every j in 0..first + k {
         is_programmed((old charge)[j], charge[j], flash.is_set(data, j), pulse)
       }

@@ -35,7 +35,6 @@ pub fn encode(message: [u8]) -> List<Bool> {
       invariant register % 64 == state_after(message, 8 * at + bit)
 
       prove (byte >> bit) & 1 == bit_of(message, 8 * at + bit)
-      proof state_follows_register(message, 8 * at + bit)
       register = ((register & 63) << 1) | ((byte >> bit) & 1)
       prove register == register_at(message, 8 * at + bit)
       (first, second) = parities(register)
@@ -63,6 +62,8 @@ pub fn decode(votes: [i32]) -> List<u8> {
   var dropped = List<u64>()
   for at in 0..votes.size - idle_votes by 2 {
     invariant 2 * dropped.size == at
+
+    // With clear votes, the path that the encoder took is always strictly ahead.
     invariant every sent: List<u8> {
       if are_clear(votes, sent) {
         is_ahead(scores, state_after(sent, dropped.size)) and are_dropped_by(dropped, sent)
@@ -74,7 +75,6 @@ pub fn decode(votes: [i32]) -> List<u8> {
 
   var message = List.filled(votes.size / bits_per_byte, u8(0)), state: u8 = 0
   for step, choices in reverse dropped {
-    invariant message.size == votes.size / bits_per_byte
     invariant every sent: List<u8> {
       if are_clear(votes, sent) {
         state == state_after(sent, step) and has_bits_from(message, sent, step)

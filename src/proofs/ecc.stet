@@ -96,11 +96,9 @@ proof fn one_bit_is_set(before: [u8], after: [u8], step: Int, state: u8) {
   require 0 <= step < 8 * before.size
   require after == before.with_item_at(step / 8, before[step / 8] | ((state & 1) << (step % 8)))
 
-  claim bit_of(after, step) == max(bit_of(before, step), state % 2) by { cases step % 8 }
+  claim bit_of(after, step) == max(bit_of(before, step), state % 2)
   claim every other in 0..8 * before.size {
     other == step or bit_of(after, other) == bit_of(before, other)
-  } by {
-    cases step % 8, other % 8
   }
 }
 
@@ -109,6 +107,7 @@ proof fn same_bits_same_bytes(bytes: [u8], message: [u8]) {
     bytes[..message.size] == message
   } by {
     prove every at in 0..message.size { bytes[at] == message[at] } by {
+      // Both bytes are the same sum of the same bits.
       byte_from_bits(bytes, at)
       byte_from_bits(message, at)
     }
