@@ -29,14 +29,18 @@ seq -s ' ' 1000 | head -c 1013 > greeting
 start=$(date +%s)
 "$PROGRAM" write card < greeting
 expect_greeting card
+"$PROGRAM" develop card > picture
 [ $(($(date +%s) - start)) -le 10 ] || fail "writing and developing took over 10 seconds"
+
+# The picture has the whole greeting, and only the line below it has any other digits.
+[ "$(sed '$d' picture | tr -cd 0-9)" = "$(tr -cd 0-9 < greeting)" ] || fail "the picture is wrong"
 expect_blank card
 
 # After the serial number, which ends at byte 29, the file is what the first edition wrote.
 [ "$(tail -c +30 card | cksum)" = "1750891149 12582924" ] || fail "other cells were worn"
 
 "$PROGRAM" use card --rewrites 10000
-[ "$(wc -c < card)" -le $((4 * 4194304 + 100)) ] || fail "the card has over 4 bytes a cell"
+[ "$(wc -c < card)" -le $((3 * 4194304 + 100)) ] || fail "the card has over 3 bytes a cell"
 "$PROGRAM" erase card
 expect_blank card
 expect_greeting card
