@@ -140,6 +140,7 @@ fn erase_chip(edit socket: Socket) {
 fn erase(card: Path) {
   // Whatever was on the card, the one that's saved is blank.
   claim every Chip.to_file(_) returned contents { is_blank_card(contents) }
+  claim if succeeds { update_card(card) returned _ }
 
   update_card(card, (edit socket) => erase_chip(edit socket))
   Console.print("Erased every page.")
