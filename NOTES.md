@@ -8,6 +8,7 @@
 ## Rules that must always hold
 1. A freshly written card reads as completely blank, and so does any card after an erase.
 2. My greeting comes back exactly, even after a full erase and a modest amount of ordinary use.
+   That includes a card which an earlier version wrote.
 3. I'm never shown a garbled wish. An unwritten or hopelessly worn card is reported as unreadable.
 4. The developer doesn't cheat. It learns about the chip only by program, erase and read.
 5. Wear that's applied in bulk is the wear that the same cycles would cause one at a time.
@@ -16,6 +17,7 @@
 
 ## Other rules
 - `write` and `blank` always start from a new chip, and refuse a name that's taken, even by a card.
+- Every new chip has its own mix of quick and slow cells, so no two cards are alike.
 - A greeting is any UTF-8 text that isn't empty. One that doesn't fit is refused, and never cut short.
 - An unwritten card and a worn-out one get the same message, since the developer can't tell them apart.
 - Each run has fresh noise, so a card on the edge of fading may develop on one try and not the next.

@@ -46,23 +46,44 @@ and a few words survive 80,000 and are gone by 100,000. Writing takes 0.1 s and 
 and the card is 13 MB. The largest chip takes 2 s and 8 s, and up to 1.2 GB of memory.
 
 ## What's proved
-- A page that was just erased or cycled reads as blank, whatever its wear and the noise. Writing a
-  greeting cycles every page, and `erase` erases every page.
-- A full pulse programs any cell, and more wear never makes a cell slower.
-- A cell's wear count is the same whether cycles are added in bulk or one at a time.
-- A greeting comes back exactly from an undamaged frame.
-- The developer only returns a greeting whose frame has the right checksum. That's checked on every
-  call, and noise would pass it about once in 2^64 tries.
+The proofs are about calls that return, so they don't rule out a panic. They rely on the claims of
+Stet's own libraries.
+
+- **Blank cards.** The whole card that `write`, `blank` or `erase` saves is blank, and `dump` reads
+  nothing but ff from such a file, whatever its wear and the noise. The proof stops at the bytes that
+  `dump` reads, so their printing as hex is only tested.
+- **The chip.** Programming, erasing or cycling a page changes no cell of any other, and reading
+  changes none. A full pulse programs any cell, and more wear never makes a cell slower.
+- **Bulk wear.** Cycling a page in bulk leaves every cell's charge and wear exactly as programming
+  and erasing it that many times would, for any count, data and starting state. Simulated use gives
+  each page exactly the number of rewrites that it's passed.
+- **The card file** gives back the chip that was saved in it.
+- **Coding.** A greeting comes back exactly from an undamaged frame, and the decoder returns the
+  frame that was encoded if every vote leans the right way. Mending wrong votes is only tested.
+- **Nothing garbled.** The developer only returns a greeting whose frame has the right checksum.
+  That's checked on every call, and noise would pass it about once in 2^64 tries. `develop` prints
+  nothing on standard output until it has such a greeting. `--plain` prints exactly that, and the
+  picture is given exactly that. Drawing it is only tested.
+- **Saving.** A command that changes a card only replaces a file that it has read as a card. `write`,
+  `blank` and `erase` only succeed if their save did.
 
 The compiler checks that the developer, which takes no arguments, uses nothing but program, erase
 and read. It even finds the chip's size that way. It also checks that `develop` and `dump` change no
-file, and that cards are only saved by the library's all-or-nothing calls.
+file, that `write` and `blank` only use the library's call that refuses a taken name, and that cards
+are only saved by its all-or-nothing calls.
 
 ## What's only tested
-- That a greeting survives the trip through the cells, which is a matter of odds: after an erase,
-  after 10,000 rewrites, with half the pages worn out, and with data that wears the same columns.
+- That a greeting survives the trip through the cells, which is a matter of odds: on every size of
+  chip, after an erase, after 10,000 rewrites, with half the pages worn out, and with data that wears
+  the same columns. In a trial by hand, 2,000 of 2,000 full cards of the smallest size survived
+  10,000 rewrites, and as many survived 20,000.
+- That cards which have already been sent still develop, and that a greeting still wears the same
+  cells. Two real cards are kept in test/sent, and src/first_edition.tests is a model of their format.
 - That unwritten and hopelessly worn cards are unreadable, and fading ones never garbled.
-- The error correction, the layout, the card file and the picture.
-- That a page cycled in bulk matches one cycled by hand, and the vector loops match plain ones.
-- That a new card overwrites nothing, and a crash or a second command leaves no card half saved.
-- Speed and the card's size, with the built program.
+- That each new chip has cells of its own, and each run fresh noise.
+- That the command line reaches the right code with the right values.
+- The error correction and the layout, and that the picture shows all of a greeting.
+- That the vector loops match plain ones.
+- That a new card overwrites nothing, and a crash or a second command leaves no card half saved and
+  loses no wear.
+- Speed and the card's size, with the built program. Memory is only measured by hand.
