@@ -53,7 +53,8 @@ Stet's own libraries.
   nothing but ff from such a file, whatever its wear and the noise. The proof stops at the bytes that
   `dump` reads, so their printing as hex is only tested.
 - **The chip.** Programming, erasing or cycling a page changes no cell of any other, and reading
-  changes none. A full pulse programs any cell, and more wear never makes a cell slower.
+  changes none. In the model of one cell, a full pulse always programs it, and more wear never makes
+  it slower. That the chip's vector loops follow this model is only tested.
 - **Bulk wear.** Cycling a page in bulk leaves every cell's charge and wear exactly as programming
   and erasing it that many times would, for any count, data and starting state. Simulated use gives
   each page exactly the number of rewrites that it's passed.
@@ -83,7 +84,6 @@ are only saved by its all-or-nothing calls.
 - That each new chip has cells of its own, and each run fresh noise.
 - That the command line reaches the right code with the right values.
 - The error correction and the layout, and that the picture shows all of a greeting.
-- That the vector loops match plain ones.
 - That a new card overwrites nothing, and a crash or a second command leaves no card half saved and
   loses no wear.
 - Speed and the card's size, with the built program. Memory is only measured by hand.
