@@ -38,6 +38,11 @@ test "long lines and long words are wrapped, and nothing is lost" {
   expect wrapped("👨‍👩‍👧") == ["👨‍👩‍👧"]
 }
 
+test "the spaces in a line are kept" {
+  expect wrapped("H A P P Y   B D A Y") == ["H A P P Y   B D A Y"]
+  expect wrapped("  ^ ^  \n( o.o )") == ["  ^ ^  ", "( o.o )"]
+}
+
 // Returns what a reader would take from the text, which leaves out its spaces and line breaks.
 fn marks(text: Str) -> List<Char> {
   text.replace("\r\n", "\n").char_list().filter(c => c is not ' ' | '\t' | '\n')
