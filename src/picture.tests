@@ -54,21 +54,50 @@ fn lettering(greeting: Str) -> Text {
   lines[8..lines.size - 1].map(line => copy line.trim_prefix("  │").trim_suffix("│")).join("\n")
 }
 
-type Piece = text(Text) | word(u8) | wide_word(u8) | space | line_break
+type Piece = text(Text) | word(u8) | wide_word(u8) | spaces(u8) | space | line_break
 
-test "the picture shows all of any greeting, in order" (pieces: List<Piece>) {
-  greeting = pieces
+fn greeting_of(pieces: [Piece]) -> Text {
+  pieces
     .map(piece => match piece {
       :text(text) => copy text
       :word(length) => "abcdefg".repeat(20).first_bytes(length % 100) + "."
       :wide_word(length) => "誕🎂".repeat(length % 30)
+      :spaces(count) => " ".repeat(count % 60)
       :space => " "
       :line_break => "\n"
     })
     .join("")
+}
+
+test "the picture shows all of any greeting, in order" (pieces: List<Piece>) {
+  greeting = greeting_of(pieces)
   expected = marks(greeting.trim_prefix("\u{feff}"))
     .map(c => if c.is_unsafe_to_print() { '\u{fffd}' } else { c })
   expect marks(lettering(greeting)) == expected
+}
+
+// Returns a line that has nothing in it which the picture would replace.
+fn line_of(pieces: [Piece]) -> Text {
+  printf.replace_control_chars(greeting_of(pieces).replace("\n", " ").replace("\u{feff}", ""))
+}
+
+test "lines that fit are drawn exactly as they were written" (drawn: List<List<Piece>>) {
+  var lines = drawn.map(pieces => line_of(pieces)).filter(line => unicode.display_width(line) <= 46)
+  lines.push("Love, Sam")
+  rows = lines.map(line => unicode.center(line, 52))
+  margin = " ".repeat(52)
+  expect lettering(lines.join("\n")) == "{margin}\n{rows.join("\n")}\n{margin}"
+}
+
+test "a line that's wrapped only loses the spaces where it's broken" (pieces: List<Piece>) {
+  line = line_of(pieces)
+  var rest = line[..]
+  for row in wrapped(line) {
+    expect rest.first_bytes(row.size) == row
+    rest = rest[row.size..].trim_start()
+  }
+
+  expect rest == ""
 }
 
 test "the picture shows all of the longest greeting" {
