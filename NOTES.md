@@ -23,7 +23,9 @@
 - Each run has fresh noise, so a card on the edge of fading may develop on one try and not the next.
 - `use` rewrites every page 1,000 times unless told otherwise, and leaves its last data on the chip.
 - A cell stops wearing at 65,535 cycles, and still stores data.
-- The picture centers and wraps the greeting, and shows a tab as a space and any other control
-  character or direction mark as U+FFFD. It leaves out a byte order mark at the start. It's animated
-  only if it fits on the terminal, and has no color under NO_COLOR.
+- The picture centers each line of the greeting, and wraps one that's over 46 columns wide. It keeps
+  every space except those where it wraps.
+- The picture shows a tab as a space and any other control character or direction mark as U+FFFD. It
+  leaves out a byte order mark at the start. It's animated only if it fits on the terminal, and has
+  no color under NO_COLOR.
 - The card file holds each cell's wear count, so it's a puzzle and not a safe place for secrets.

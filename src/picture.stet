@@ -2,7 +2,6 @@
 import printf
 import random
 import unicode
-import unicode/wrapping
 
 const text_columns = 46
 const lid_columns = 52
@@ -47,29 +46,38 @@ pub fn Picture.new(greeting: Str) -> Picture {
 
 // A card comes from someone else, so its greeting mustn't be able to command the terminal.
 fn wrapped(greeting: Str) -> List<Text> {
-  safe =
-    greeting.lines().map(line => printf.replace_control_chars(line.replace("\t", " "))).join("\n")
-  wrapping
-    .at_spaces(safe, F64(text_columns), text => F64(unicode.display_width(text)))
-    .flat_map(row => split_to_fit(row))
+  greeting.lines().flat_map(line => rows_of(printf.replace_control_chars(line.replace("\t", " "))))
 }
 
-// Breaks a row that has no spaces to wrap at, as in a long address or in Chinese.
-fn split_to_fit(row: Str) -> List<Text> {
-  var rows = List<Text>(), current = "", used = 0
-  for character in unicode.graphemes(row) {
-    width = unicode.display_width(character)
-    if used + width > text_columns {
-      rows.push(replace(edit current, ""))
-      used = 0
-    }
+// Cuts a line into rows that fit. Only the spaces at a cut are left out.
+fn rows_of(line: Str) -> List<Text> {
+  var rows = List<Text>(), rest = line
+  loop {
+    row = first_row(rest)
+    rows.push(row)
+    rest = rest[row.size..].trim_start()
+    if rest.is_empty() { return rows }
+  }
+}
 
-    current.add(character)
-    used += width
+// A row ends after a word, unless it has no spaces to wrap at, as in a long address or in Chinese.
+fn first_row(text: Str) -> Str {
+  size = fitting_size(text)
+  if size == text.size { return text }
+  words = text[..text.bytes[..size + 1].find_last(' ') else 0].trim_end()
+  if words.is_empty() { text[..size] } else { words }
+}
+
+// Returns how many of the text's bytes fit in a row. A row has at least one character.
+fn fitting_size(text: Str) -> Size {
+  var size: Size = 0, used = 0
+  for character in unicode.graphemes(text) {
+    used += unicode.display_width(character)
+    if used > text_columns and size > 0 { break }
+    size += character.size
   }
 
-  rows.push(current)
-  rows
+  size
 }
 
 // How unclear the picture is: the share of its bits that are wrong, in thousandths. Noise has 500.
