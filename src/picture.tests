@@ -38,6 +38,11 @@ test "long lines and long words are wrapped, and nothing is lost" {
   expect wrapped("👨‍👩‍👧") == ["👨‍👩‍👧"]
 }
 
+// Any run of Hangul's leading consonants counts as one character.
+test "a character that's wider than a row is wrapped" {
+  expect wrapped("ᄀ".repeat(40)) == ["ᄀ".repeat(23), "ᄀ".repeat(17)]
+}
+
 test "the spaces in a line are kept" {
   expect wrapped("H A P P Y   B D A Y") == ["H A P P Y   B D A Y"]
   expect wrapped("  ^ ^  \n( o.o )") == ["  ^ ^  ", "( o.o )"]
