@@ -59,7 +59,25 @@ fn lettering(greeting: Str) -> Text {
   lines[8..lines.size - 1].map(line => copy line.trim_prefix("  │").trim_suffix("│")).join("\n")
 }
 
-type Piece = text(Text) | word(u8) | wide_word(u8) | spaces(u8) | space | line_break
+type Piece =
+  | text(Text)
+  | word(u8)
+  | wide_word(u8)
+  | run(Joiner, u8)
+  | spaces(u8)
+  | space
+  | line_break
+
+// Each of these joins its neighbors, so that a run of it can be one character of any length.
+table Joiner   | text: Str {
+  consonant    | "\u{1100}"
+  conjunct     | "\u{915}\u{94d}"
+  vowel_sign   | "\u{e33}"
+  accent       | "\u{301}"
+  number_sign  | "\u{600}"
+  skin_tone    | "\u{1f3fd}"
+  joined_emoji | "\u{2764}\u{fe0f}\u{200d}"
+}
 
 fn greeting_of(pieces: [Piece]) -> Text {
   pieces
@@ -67,6 +85,7 @@ fn greeting_of(pieces: [Piece]) -> Text {
       :text(text) => copy text
       :word(length) => "abcdefg".repeat(20).first_bytes(length % 100) + "."
       :wide_word(length) => "誕🎂".repeat(length % 30)
+      :run(joiner, count) => joiner.text.repeat(count)
       :spaces(count) => " ".repeat(count % 60)
       :space => " "
       :line_break => "\n"
@@ -79,6 +98,10 @@ test "the picture shows all of any greeting, in order" (pieces: List<Piece>) {
   expected = marks(greeting.trim_prefix("\u{feff}"))
     .map(c => if c.is_unsafe_to_print() { '\u{fffd}' } else { c })
   expect marks(lettering(greeting)) == expected
+}
+
+test "every row fits, however its characters join" (pieces: List<Piece>) {
+  for row in wrapped(greeting_of(pieces)) { expect unicode.display_width(row) <= 46 }
 }
 
 // Returns a line that has nothing in it which the picture would replace.
