@@ -68,16 +68,24 @@ fn first_row(text: Str) -> Str {
   if words.is_empty() { text[..size] } else { words }
 }
 
-// Returns how many of the text's bytes fit in a row. A row has at least one character.
+// Returns how many of the text's bytes fit in a row.
 fn fitting_size(text: Str) -> Size {
   var size: Size = 0, used = 0
   for character in unicode.graphemes(text) {
     used += unicode.display_width(character)
-    if used > text_columns and size > 0 { break }
+    if used > text_columns {
+      return if size > 0 { size } else { fitting_part(character) }
+    }
+
     size += character.size
   }
 
   size
+}
+
+// A character that's wider than a row is cut between its code points, of at most two columns each.
+fn fitting_part(character: Str) -> Size {
+  character.char_list().first_items(text_columns / 2).sum(c => c.utf8_size())
 }
 
 // How unclear the picture is: the share of its bits that are wrong, in thousandths. Noise has 500.

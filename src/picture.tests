@@ -79,6 +79,7 @@ table Joiner   | text: Str {
   joined_emoji | "\u{2764}\u{fe0f}\u{200d}"
 }
 
+// No chip holds more than 32,757 bytes, so the picture is never given more.
 fn greeting_of(pieces: [Piece]) -> Text {
   pieces
     .map(piece => match piece {
@@ -91,6 +92,7 @@ fn greeting_of(pieces: [Piece]) -> Text {
       :line_break => "\n"
     })
     .join("")
+    .first_bytes(32_757)
 }
 
 test "the picture shows all of any greeting, in order" (pieces: List<Piece>) {
@@ -131,6 +133,11 @@ test "a line that's wrapped only loses the spaces where it's broken" (pieces: Li
 test "the picture shows all of the longest greeting" {
   greeting = List.filled_by(10_000, n => "{n}").join(" ").first_bytes(32_757)
   expect marks(lettering(greeting)) == marks(greeting)
+}
+
+test "the longest greeting is wrapped, even if it's all one character" {
+  greeting = each(Joiner.all).text.repeat(20_000).first_bytes(32_757)
+  expect wrapped(greeting).join("") == greeting
 }
 
 test "as the grain falls, letters come through and stay, and none is ever wrong" {
