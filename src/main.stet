@@ -12,11 +12,17 @@ import ./layout
 import ./sender
 
 // A new card never replaces a file, and a change to a card is saved whole or not at all.
-claim never uses files except [files.read, io.save_new, io.update]
+claim never uses files except [io.read, io.save_new, io.update]
 claim never uses io.update except [update_card]
 
 // Every new card is blank, whether or not it has a greeting.
 claim before io.save_new(_, contents, _) { is_blank_card(contents) }
+
+// However much input there is, no more is read than the largest card needs, with some to spare.
+claim never uses Stdin except [io.read_stdin]
+claim before io.read(_, max_bytes) { max_bytes <= 512 << 20 }
+claim before io.update(_, max_bytes, _, _) { max_bytes <= 512 << 20 }
+claim before io.read_stdin(max_bytes) { max_bytes <= 512 << 20 }
 
 // A birthday card, hidden as wear on a flash chip that reads as blank.
 data Options { command: Command }
