@@ -19,6 +19,8 @@
 - `write` and `blank` always start from a new chip, and refuse a name that's taken, even by a card.
 - Every new chip has its own mix of quick and slow cells, so no two cards are alike.
 - A greeting is any UTF-8 text that isn't empty. One that doesn't fit is refused, and never cut short.
+- A file that's larger than the largest card is refused as too large, and so is a greeting of over
+  1 MiB on standard input. Neither is read to its end.
 - An unwritten card and a worn-out one get the same message, since the developer can't tell them apart.
 - Each run has fresh noise, so a card on the edge of fading may develop on one try and not the next.
 - `use` rewrites every page 1,000 times unless told otherwise, and leaves its last data on the chip.

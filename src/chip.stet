@@ -44,6 +44,9 @@ pub spec fn Chip.stays_erased(self, before: Chip) -> Bool {
 
 const file_signature = "wornflash card\n"
 
+// The largest chip has three bytes for each cell, and its header has far fewer than this allows.
+pub const max_file_bytes = 3 * flash.cells(flash.max_kib) + 1024
+
 pub data NotACard {}
 
 // Whether these are the contents of this chip's card file.

@@ -2,7 +2,7 @@
 import cli
 import io
 import system
-import ./chip { Chip, Socket, is_blank_card }
+import ./chip { Chip, Socket, is_blank_card, max_file_bytes }
 import ./darkroom
 import ./developer
 import ./everyday { Rewrites }
@@ -60,6 +60,18 @@ fn power_on(take chip: Chip) -> Socket { Socket(chip, fresh_seed()) }
 
 fn new_chip(size: Kib) -> Chip { Chip(size, u32.wrap(fresh_seed())) }
 
+// This is far more than a chip holds, so that a long letter's sender is told its exact length.
+const max_typed_bytes = 1 << 20
+
+fn read_typed() -> List<u8> {
+  io.read_stdin(max_typed_bytes) catch io.Error { reason: :too_large, .. } {
+    most = layout.room(flash.max_kib)
+    fail Refused {
+      message: "the greeting has over {max_typed_bytes} bytes, but the largest chip holds {most}",
+    }
+  }
+}
+
 fn read_greeting(argument: Text?) -> Text {
   // A greeting from standard input is all of it, byte for byte.
   claim if succeeds and argument is none {
@@ -67,7 +79,7 @@ fn read_greeting(argument: Text?) -> Text {
   }
 
   // An argument's invalid bytes arrive as escapes, which would be a different greeting.
-  typed = if argument is some(text) { system.raw_name_bytes(text) } else { io.read_stdin() }
+  typed = if argument is some(text) { system.raw_name_bytes(text) } else { read_typed() }
   greeting = typed.into_text() else fail Refused { message: "the greeting isn't UTF-8" }
   if greeting.is_empty() { fail Refused { message: "the greeting is empty" } }
   greeting
@@ -84,16 +96,22 @@ fn too_long(length: Size, size: Kib) -> Refused {
   }
 }
 
-fn write(card: Path, greeting: Str, size: Kib) {
-  claim never uses files except [io.save_new]
-  claim if succeeds { io.save_new(card) returned _ }
+fn written_chip(greeting: Str, size: Kib) -> Chip {
+  claim if succeeds { result.is_erased() }
 
   var socket = power_on(new_chip(size))
   with Rig = edit socket { sender.write(greeting, size) } catch _ {
     fail too_long(greeting.size, size)
   }
 
-  io.save_new(card, socket.chip.to_file())
+  socket.chip
+}
+
+fn write(card: Path, greeting: Str, size: Kib) {
+  claim never uses files except [io.save_new]
+  claim if succeeds { io.save_new(card) returned _ }
+
+  io.save_new(card, written_chip(greeting, size).to_file())
   Console.print(
     "Wore the greeting into {flash.cells(size).with_commas()} cells. The chip reads as blank."
   )
@@ -112,7 +130,7 @@ fn update_card(card: Path, work: pure fn(edit Socket)) {
   claim if succeeds { io.update(card) returned _ }
 
   seed = fresh_seed()
-  io.update(card, contents => {
+  io.update(card, max_file_bytes, contents => {
     // What's saved is a chip's file, and it only ever replaces a card.
     claim if succeeds { last Chip.to_file returned file and file == result }
     claim if succeeds {
@@ -172,7 +190,7 @@ fn dump(card: Path) {
     }
   }
 
-  contents = read_chip(power_on(Chip.from_file(io.read(card))))
+  contents = read_chip(power_on(Chip.from_file(io.read(card, max_file_bytes))))
   io.with_stdout(add => add(hex_dump.format(contents)))
 }
 
@@ -187,7 +205,7 @@ fn develop(card: Path, is_plain: Bool) {
     any developer.develop returned developed { io.printed() == developed.greeting }
   }
 
-  socket = power_on(Chip.from_file(io.read(card)))
+  socket = power_on(Chip.from_file(io.read(card, max_file_bytes)))
   developed = with Flash = take socket { developer.develop() }
   if is_plain { io.with_stdout(add => add(developed.greeting)) } else { darkroom.show(developed) }
 }
