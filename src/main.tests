@@ -180,6 +180,14 @@ test "use, erase and dump need a card" with scenarios {
   })
 }
 
+test "a count of rewrites that's out of range is told the range that's allowed" with scenarios {
+  count = each("-1", "0", "4294967296")
+  with_tool(() => {
+    expect run_command("use card --rewrites {count}")
+      == refusal("--rewrites must be from 1 to 4294967295 (see --help)")
+  })
+}
+
 fn with_used_card(scene: fn()) {
   var socket = Socket(Chip(16, 1), 2)
   with Flash, Rig = edit socket { everyday.use(32, 1, 3) }
