@@ -3,7 +3,7 @@ import random
 import ./cell
 import ./flash { Flash, Page, Rig }
 
-pub type Rewrites = u32 where it > 0, "must be at least 1"
+pub type Rewrites = Int where 1 <= it <= 4_294_967_295
 
 // Real data changes slowly, so a page sees only this many different contents. That wears its cells
 // less evenly than fresh data each time would, and so is harder on a greeting.
@@ -23,7 +23,7 @@ pub fn use(pages: Size, rewrites: Rewrites, seed: u64) uses Flash, Rig {
     }
 
     Flash.erase(page)
-    var left = rewrites - 1
+    var left = u32(rewrites - 1)
     for batches in reverse 1..contents_per_page + 1 {
       invariant batches > 1 or left == 0
       invariant bulk_cycles(Rig.cycle.calls, page) + left == rewrites - 1

@@ -151,7 +151,7 @@ fn use(card: Path, rewrites: Rewrites) {
     with Flash, Rig = edit socket { everyday.use(pages, rewrites, seed) }
   })
 
-  Console.print("Rewrote every page {Int(rewrites).with_noun("time", "times")}.")
+  Console.print("Rewrote every page {rewrites.with_noun("time", "times")}.")
 }
 
 fn erase_chip(edit socket: Socket) {

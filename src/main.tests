@@ -175,8 +175,6 @@ test "use, erase and dump need a card" with scenarios {
     expect run_command("{command} letter") == refusal("that isn't a card file, or it's damaged")
     expect run_command("{command} card") == refusal(`"card": no such file or folder`)
     expect read_file("letter") == "Dear Rosa" and read_file("card") is none
-    expect run_command("use card --rewrites 0")
-      == refusal("--rewrites: must be at least 1 (see --help)")
   })
 }
 
@@ -184,7 +182,7 @@ test "a count of rewrites that's out of range is told the range that's allowed" 
   count = each("-1", "0", "4294967296")
   with_tool(() => {
     expect run_command("use card --rewrites {count}")
-      == refusal("--rewrites must be from 1 to 4294967295 (see --help)")
+      == refusal("--rewrites must be 1 to 4294967295 (see --help)")
   })
 }
 
