@@ -136,3 +136,11 @@ test "a file that's cut short, too long or something else isn't a card" {
   expect Chip.from_file(concat([contents, "x"])) fails NotACard {}
   expect Chip.from_file(contents[1..]) fails NotACard {}
 }
+
+// Other tests look inside card files, and have to count from the end for this reason.
+test "a serial number only changes the start of a card file, but may change its length" {
+  longest = Chip(16, u32.max_value()).to_file()
+  contents = Chip(16, each(u32(0), 1 << 8, 1 << 16)).to_file()
+  after_serial = longest[29..]
+  expect contents.size < longest.size and contents.ends_with(after_serial)
+}

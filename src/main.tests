@@ -136,10 +136,11 @@ test "each new card has cells of its own" with scenarios {
   })
 }
 
-// After a header of 34 bytes, a card file has two bytes of wear for each cell.
+// A card file ends with two bytes of wear for each cell, five more bytes, and the cells' charges.
 fn mean_wear_by_page(path: Str) -> List<Int> {
   contents = read_file_bytes(path) else panic("there's no such file")
-  contents[34..34 + 2 * flash.cells(16)].chunks(2 * flash.page_cells).map(page => {
+  end = contents.size - flash.cells(16) - 5
+  contents[end - 2 * flash.cells(16)..end].chunks(2 * flash.page_cells).map(page => {
     page.chunks(2).map(wear => Int(wear.load_le16(0))).sum() / flash.page_cells
   })
 }

@@ -36,8 +36,8 @@ expect_greeting card
 [ "$(sed '$d' picture | tr -cd 0-9)" = "$(tr -cd 0-9 < greeting)" ] || fail "the picture is wrong"
 expect_blank card
 
-# After the serial number, which ends at byte 29, the file is what the first edition wrote.
-[ "$(tail -c +30 card | cksum)" = "1750891149 12582924" ] || fail "other cells were worn"
+# After the serial number, whose length varies, the file is what the first edition wrote.
+[ "$(tail -c 12582924 card | cksum)" = "1750891149 12582924" ] || fail "other cells were worn"
 
 "$PROGRAM" use card --rewrites 10000
 [ "$(wc -c < card)" -le $((3 * 4194304 + 100)) ] || fail "the card has over 3 bytes a cell"

@@ -5,8 +5,8 @@ set -eu
 seq -s ' ' 10000 | head -c 32757 > greeting
 "$PROGRAM" write card --size 16384 < greeting
 
-# After the serial number, which ends at byte 29, the file is what the first edition wrote.
-cells=$(tail -c +30 card | cksum)
+# After the serial number, whose length varies, the file is what the first edition wrote.
+cells=$(tail -c 402653198 card | cksum)
 [ "$cells" = "1349982722 402653198" ] || { echo "other cells were worn"; exit 1; }
 
 "$PROGRAM" use card --rewrites 10000
