@@ -145,6 +145,8 @@ fn update_card(card: Path, work: pure fn(edit Socket)) {
 }
 
 fn use(card: Path, rewrites: Rewrites) {
+  claim if succeeds { update_card(card) returned _ }
+
   seed = fresh_seed()
   update_card(card, (edit socket) => {
     pages = socket.chip.pages()
@@ -200,7 +202,10 @@ fn develop(card: Path, is_plain: Bool) {
   // Nothing is printed until a greeting has been developed, and --plain prints exactly that.
   claim never uses Stdout except [io.with_stdout, darkroom.show]
   claim before io.with_stdout(_) { developer.develop returned _ }
-  claim before darkroom.show(_) { developer.develop returned _ }
+  claim before darkroom.show(shown) {
+    any developer.develop returned developed { shown.greeting == developed.greeting }
+  }
+
   claim if succeeds and is_plain {
     any developer.develop returned developed { io.printed() == developed.greeting }
   }
