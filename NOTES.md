@@ -4,6 +4,7 @@
 - How much is "a modest amount of ordinary use"? It's taken to be 10,000 rewrites of every page.
 - Should developing change the card? On a real chip it would wipe the data and add a cycle of wear.
   Here it works on the chip in memory, and leaves the card file alone.
+- REVIEWS.md has five smaller questions, under "For the owner to decide".
 
 ## Rules that must always hold
 1. A freshly written card reads as completely blank, and so does any card after an erase.
@@ -24,6 +25,8 @@
 - An unwritten card and a worn-out one get the same message, since the developer can't tell them apart.
 - Each run has fresh noise, so a card on the edge of fading may develop on one try and not the next.
 - `use` rewrites every page 1,000 times unless told otherwise, and leaves its last data on the chip.
+- `write`, `blank`, `use` and `erase` save before they print. If that line can't be printed they exit
+  with 101, and the card is saved all the same.
 - A cell stops wearing at 65,535 cycles, and still stores data.
 - The picture centers each line of the greeting, and wraps one that's over 46 columns wide. It keeps
   every space except those where it wraps.

@@ -46,8 +46,8 @@ and a few words survive 80,000 and are gone by 100,000. Writing takes 0.1 s and 
 and the card is 13 MB. The largest chip takes 2 s and 8 s, and up to 1.2 GB of memory.
 
 ## What's proved
-The proofs are about calls that return, so they don't rule out a panic. They rely on the claims of
-Stet's own libraries.
+The proofs say what a command does if it succeeds. That it does succeed, and doesn't panic or refuse
+a good card, is only tested. They rely on the claims of Stet's own libraries.
 
 - **Blank cards.** The whole card that `write`, `blank` or `erase` saves is blank, and `dump` reads
   nothing but ff from such a file, whatever its wear and the noise. The proof stops at the bytes that
@@ -62,11 +62,12 @@ Stet's own libraries.
 - **Coding.** A greeting comes back exactly from an undamaged frame, and the decoder returns the
   frame that was encoded if every vote leans the right way. Mending wrong votes is only tested.
 - **Nothing garbled.** The developer only returns a greeting whose frame has the right checksum.
-  That's checked on every call, and noise would pass it about once in 2^64 tries. `develop` prints
-  nothing on standard output until it has such a greeting. `--plain` prints exactly that, and the
-  picture is given exactly that. Drawing it is only tested.
+  That's checked on every call. (Noise should pass it about once in 2^64 tries, which is an
+  estimate.) `develop` prints nothing on standard output until it has such a greeting. `--plain`
+  prints exactly that, and the picture is given exactly that. Drawing it is only tested.
 - **Saving.** A command that changes a card only replaces a file that it has read as a card. `write`,
-  `blank` and `erase` only succeed if their save did.
+  `blank`, `use` and `erase` only succeed if their save did.
+- **Huge input.** Every read of a file or of standard input has a limit, of at most 512 MiB.
 
 The compiler checks that the developer, which takes no arguments, uses nothing but program, erase
 and read. It even finds the chip's size that way. It also checks that `develop` and `dump` change no
@@ -83,7 +84,8 @@ are only saved by its all-or-nothing calls.
 - That unwritten and hopelessly worn cards are unreadable, and fading ones never garbled.
 - That each new chip has cells of its own, and each run fresh noise.
 - That the command line reaches the right code with the right values.
-- The error correction and the layout, and that the picture shows all of a greeting.
+- The error correction and the layout.
+- That the picture shows all of a greeting, with its spaces, and keeps it inside the frame.
 - That a new card overwrites nothing, and a crash or a second command leaves no card half saved and
   loses no wear.
 - Speed and the card's size, with the built program. Memory is only measured by hand.

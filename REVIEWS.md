@@ -8,6 +8,8 @@ figures for survival, which held, and 2,000 cards that were worn by the same dat
 `develop --plain` never gave a wrong byte, and no card was lost or half saved.
 
 ### Bugs, worst first
+All five have been fixed.
+
 1. **The picture drops spaces.** Write `H A P P Y   B D A Y`, and develop it. It should be shown as
    written, since it fits on a row and a greeting comes back exactly. It's shown as
    `H A P P Y B D A Y`, with the words run together. Indents and columns are lost too.
