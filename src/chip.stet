@@ -209,6 +209,7 @@ simd fn program_cells(
   }
 
   for first in 0..page_cells by 32 {
+    // The words before this one have had their pulse, and the rest are untouched.
     invariant every i in 0..first {
       is_programmed((old charge)[i], charge[i], flash.is_set(data, i), pulse)
     }
