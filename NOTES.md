@@ -1,22 +1,23 @@
 # Notes
 
 ## Open questions
-- How much is "a modest amount of ordinary use"? It's taken to be 10,000 rewrites of every page.
-- Should developing change the card? On a real chip it would wipe the data and add a cycle of wear.
-  Here it works on the chip in memory, and leaves the card file alone.
-- REVIEWS.md has five smaller questions, under "For the owner to decide".
+None.
 
 ## Rules that must always hold
 1. A freshly written card reads as completely blank, and so does any card after an erase.
 2. My greeting comes back exactly, even after a full erase and a modest amount of ordinary use.
-   That includes a card which an earlier version wrote.
+   That includes a card which has already been sent, and `--plain` gives it byte for byte.
 3. I'm never shown a garbled wish. An unwritten or hopelessly worn card is reported as unreadable.
 4. The developer doesn't cheat. It learns about the chip only by program, erase and read.
 5. Wear that's applied in bulk is the wear that the same cycles would cause one at a time.
 6. No command overwrites another file with a new card, or leaves me with half of one.
 7. A chip of a few million cells is written and developed in seconds, at a few bytes a cell.
+8. A drawing that's laid out with spaces keeps its shape, so long as its lines fit.
+9. No greeting can command the terminal, or break the card's frame.
 
 ## Other rules
+- A modest amount of ordinary use is 10,000 rewrites of every page.
+- `develop` works on the chip in memory, and leaves the card file alone.
 - `write` and `blank` always start from a new chip, and refuse a name that's taken, even by a card.
 - Every new chip has its own mix of quick and slow cells, so no two cards are alike.
 - A greeting is any UTF-8 text that isn't empty. One that doesn't fit is refused, and never cut short.
@@ -24,6 +25,7 @@
   1 MiB on standard input. Neither is read to its end.
 - An unwritten card and a worn-out one get the same message, since the developer can't tell them apart.
 - Each run has fresh noise, so a card on the edge of fading may develop on one try and not the next.
+  The message for an unreadable card says that a faded one may still develop on another try.
 - `use` rewrites every page 1,000 times unless told otherwise, and leaves its last data on the chip.
 - `write`, `blank`, `use` and `erase` save before they print. If that line can't be printed they exit
   with 101, and the card is saved all the same.
@@ -34,3 +36,4 @@
   leaves out a byte order mark at the start. It's animated only if it fits on the terminal, and has
   no color under NO_COLOR.
 - The card file holds each cell's wear count, so it's a puzzle and not a safe place for secrets.
+- The card file has no checksum of its own. Damage among its cells counts as wear.

@@ -25,6 +25,8 @@ All five have been fixed.
    byte shorter.
 
 ### For the owner to decide
+The owner has decided all five, and NOTES.md has the rules.
+
 - **Direction marks are shown as U+FFFD.** A Hebrew or Arabic greeting that was pasted with U+200F
   around it is drawn as `�מזל טוב!�`. The picture could leave such marks out. `--plain` is exact.
 - **Each line is centered by itself,** so a drawing only keeps its shape if its lines are equally
