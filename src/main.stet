@@ -226,12 +226,17 @@ fn run(command: Command) {
   }
 }
 
+// Each run has fresh noise, so another try can succeed where this one didn't.
+const try_again: LogLine = "A faded card may still develop on another try."
+
 fn main() -> u8 {
   options = cli.read<Options>("wornflash") catch e { return cli.report(e) }
   run(options.command) catch e {
     return match e {
-      developer.Unreadable(_) =>
-        io.report(1, "wornflash: the card is unreadable: it was never written, or has worn away")
+      developer.Unreadable(_) => io.report(
+        1,
+        "wornflash: the card is unreadable: it was never written, or has worn away. {try_again}",
+      )
       chip.NotACard(_) => io.report(2, "wornflash: that isn't a card file, or it's damaged")
       Refused(refused) => io.report(2, "wornflash: {system.unquoted_line(refused.message)}")
       io.Error(reason) => io.report(2, "wornflash: {reason}")

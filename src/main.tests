@@ -11,7 +11,8 @@ fn refusal(message: Str) -> CommandResult {
 
 const unreadable = CommandResult {
   exit_code: 1,
-  stderr: "wornflash: the card is unreadable: it was never written, or has worn away\n",
+  stderr: "wornflash: the card is unreadable: it was never written, or has worn away. "
+    + "A faded card may still develop on another try.\n",
 }
 
 test "a card is written and developed, and developing leaves its file alone" with scenarios {
@@ -49,6 +50,7 @@ test "an unwritten card is unreadable" with scenarios {
     expect run_command("blank card --size 16")
       == CommandResult { stdout: "Made an unwritten chip of 131,072 cells.\n" }
     expect run_command("develop card") == unreadable
+    expect run_command("develop card --plain") == unreadable
   })
 }
 
