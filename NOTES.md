@@ -28,7 +28,7 @@ None.
   The message for an unreadable card says that a faded one may still develop on another try.
 - `use` rewrites every page 1,000 times unless told otherwise, and leaves its last data on the chip.
 - `write`, `blank`, `use` and `erase` save before they print. If that line can't be printed they exit
-  with 101, and the card is saved all the same.
+  with 101, and the card is saved all the same. A closed pipe ends them quietly, with 141.
 - A cell stops wearing at 65,535 cycles, and still stores data.
 - The picture centers each line of the greeting, and wraps one that's over 46 columns wide. It keeps
   every space except those where it wraps.

@@ -88,4 +88,6 @@ are only saved by its all-or-nothing calls.
 - That the picture shows all of a greeting, with its spaces, and keeps it inside the frame.
 - That a new card overwrites nothing, and a crash or a second command leaves no card half saved and
   loses no wear.
+- That damage among a card's cells counts as wear, and that a command which can't print its last
+  line has still saved its card.
 - Speed and the card's size, with the built program. Memory is only measured by hand.

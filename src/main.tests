@@ -138,7 +138,8 @@ test "each new card has cells of its own" with scenarios {
   })
 }
 
-// A card file ends with two bytes of wear for each cell, five more bytes, and the cells' charges.
+// A card file ends with two bytes of wear for each cell, four more bytes, the cells' charges, and a
+// byte for the chip's size.
 fn mean_wear_by_page(path: Str) -> List<Int> {
   contents = read_file_bytes(path) else panic("there's no such file")
   end = contents.size - flash.cells(16) - 5
@@ -236,6 +237,20 @@ test "wear isn't lost to a command that read the card before it was saved" with 
 test "whatever fails while making a blank card, there's a whole card or none" with scenarios {
   set_time_limit(120s)
   with_tool(() => scenarios.check_all_or_nothing("blank card --size 16", reads: ["dump card"]))
+}
+
+// This overwrites the charge and the wear of the last page, or of all 32.
+test "damage among a card's cells counts as wear" with scenarios {
+  (pages, expected) = each((1, CommandResult { stdout: "Hooray!" }), (32, unreadable))
+  with_written_card(() => {
+    var contents = read_file_bytes("card") else panic("there's no such file")
+    end_of_charge = contents.size - 1
+    end_of_wear = end_of_charge - flash.cells(16) - 4
+    for back in 1..=pages * flash.page_cells { contents[end_of_charge - back] = 0xff }
+    for back in 1..=2 * pages * flash.page_cells { contents[end_of_wear - back] = 0xff }
+    scenarios.write_file("card", contents)
+    expect run_command("develop card --plain") == expected
+  })
 }
 
 test "a new card never replaces another card" with scenarios {
