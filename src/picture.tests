@@ -48,6 +48,16 @@ test "the spaces in a line are kept" {
   expect wrapped("  ^ ^  \n( o.o )") == ["  ^ ^  ", "( o.o )"]
 }
 
+test "direction marks are left out" {
+  expect wrapped("\u{200f}מזל טוב!\u{200f}") == ["מזל טוב!"]
+  expect wrapped("Dear \u{2068}Rosa\u{2069}, call \u{202a}+1 555 0100\u{202c}")
+    == ["Dear Rosa, call +1 555 0100"]
+}
+
+test "a line separator or a paragraph separator ends a line" {
+  expect wrapped("one\u{2028}two\u{2029}three") == ["one", "two", "three"]
+}
+
 // Returns what a reader would take from the text, which leaves out its spaces and line breaks.
 fn marks(text: Str) -> List<Char> {
   text.replace("\r\n", "\n").char_list().filter(c => c is not ' ' | '\t' | '\n')
