@@ -58,6 +58,33 @@ test "a line separator or a paragraph separator ends a line" {
   expect wrapped("one\u{2028}two\u{2029}three") == ["one", "two", "three"]
 }
 
+const direction_marks: List<Char> = [
+  '\u{61c}', '\u{200e}', '\u{200f}', '\u{202a}', '\u{202b}', '\u{202c}', '\u{202d}', '\u{202e}',
+  '\u{2066}', '\u{2067}', '\u{2068}', '\u{2069}',
+]
+
+test "every code point is drawn as itself, unless there's a rule for it" {
+  for code in 0..=0x10_ffff {
+    c = Char.of(u32(code)) else continue
+    expected: List<Text> = match c {
+      _ if direction_marks.has(c) => ["ab"]
+      '\n' | '\u{2028}' | '\u{2029}' => ["a", "b"]
+      '\t' => ["a b"]
+      _ if c.is_unsafe_to_print() => ["a\u{fffd}b"]
+      else => ["a{c}b"]
+    }
+
+    expect wrapped("a{c}b") == expected
+  }
+}
+
+// Returns the greeting as it would have been typed, with no direction marks and only line feeds.
+fn as_typed(greeting: Str) -> Text {
+  var typed = greeting.replace("\u{2028}", "\n").replace("\u{2029}", "\n")
+  for mark in direction_marks { typed = typed.replace("{mark}", "") }
+  typed
+}
+
 // Returns what a reader would take from the text, which leaves out its spaces and line breaks.
 fn marks(text: Str) -> List<Char> {
   text.replace("\r\n", "\n").char_list().filter(c => c is not ' ' | '\t' | '\n')
@@ -77,6 +104,17 @@ type Piece =
   | spaces(u8)
   | space
   | line_break
+  | direction_mark(u8)
+  | control(Control)
+
+table Control         | text: Str {
+  line_separator      | "\u{2028}"
+  paragraph_separator | "\u{2029}"
+  carriage_return     | "\r"
+  byte_order_mark     | "\u{feff}"
+  tab                 | "\t"
+  escape              | "\u{1b}"
+}
 
 // Each of these joins its neighbors, so that a run of it can be one character of any length.
 table Joiner   | text: Str {
@@ -100,6 +138,8 @@ fn greeting_of(pieces: [Piece]) -> Text {
       :spaces(count) => " ".repeat(count % 60)
       :space => " "
       :line_break => "\n"
+      :direction_mark(which) => "{direction_marks[which % direction_marks.size]}"
+      :control(control) => copy control.text
     })
     .join("")
     .first_bytes(32_757)
@@ -107,9 +147,21 @@ fn greeting_of(pieces: [Piece]) -> Text {
 
 test "the picture shows all of any greeting, in order" (pieces: List<Piece>) {
   greeting = greeting_of(pieces)
-  expected = marks(greeting.trim_prefix("\u{feff}"))
+  expected = marks(as_typed(greeting).trim_prefix("\u{feff}"))
     .map(c => if c.is_unsafe_to_print() { '\u{fffd}' } else { c })
   expect marks(lettering(greeting)) == expected
+}
+
+test "a pasted greeting looks just like a typed one" (pieces: List<Piece>, grain: Grain) {
+  greeting = greeting_of(pieces)
+  expect Picture(greeting).draw(grain, false) == Picture(as_typed(greeting)).draw(grain, false)
+}
+
+// Marks can part a CR from its LF, hide a byte order mark or stand alone on the last line.
+test "every short run of spaces, breaks and marks is drawn like the typed one" {
+  parts = ["", "a", " ", "\r", "\n", "\u{2028}", "\u{2029}", "\u{feff}", "\u{200f}"]
+  greeting = "{each(parts)}{each(parts)}{each(parts)}"
+  expect wrapped(greeting) == wrapped(as_typed(greeting))
 }
 
 test "every row fits, however its characters join" (pieces: List<Piece>) {
