@@ -32,8 +32,12 @@ None.
 - A cell stops wearing at 65,535 cycles, and still stores data.
 - The picture centers each line of the greeting, and wraps one that's over 46 columns wide. It keeps
   every space except those where it wraps.
-- The picture shows a tab as a space and any other control character or direction mark as U+FFFD. It
-  leaves out a byte order mark at the start. It's animated only if it fits on the terminal, and has
-  no color under NO_COLOR.
+- The picture leaves out the direction marks: U+061C, U+200E, U+200F, U+202A to U+202E, and U+2066
+  to U+2069. It looks just as it would for the greeting without them. The card still holds them.
+- In the picture, U+2028 and U+2029 each end a line as a line feed does, so a carriage return just
+  before one is part of that line's ending.
+- The picture shows a tab as a space and any other control character as U+FFFD. It leaves out a byte
+  order mark at the start. It's animated only if it fits on the terminal, and has no color under
+  NO_COLOR.
 - The card file holds each cell's wear count, so it's a puzzle and not a safe place for secrets.
 - The card file has no checksum of its own. Damage among its cells counts as wear.

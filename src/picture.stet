@@ -46,7 +46,22 @@ pub fn Picture.new(greeting: Str) -> Picture {
 
 // A card comes from someone else, so its greeting mustn't be able to command the terminal.
 fn wrapped(greeting: Str) -> List<Text> {
-  greeting.lines().flat_map(line => rows_of(printf.replace_control_chars(line.replace("\t", " "))))
+  plain_text(greeting).lines().flat_map(line => rows_of(printf.replace_control_chars(line)))
+}
+
+// Leaves out the direction marks, and turns separators into line feeds and tabs into spaces.
+fn plain_text(greeting: Str) -> Text {
+  var plain = ""
+  for c in greeting.chars {
+    match c {
+      '\u{61c}' | '\u{200e}' | '\u{200f}' | '\u{202a}'..='\u{202e}' | '\u{2066}'..='\u{2069}' => {}
+      '\u{2028}' | '\u{2029}' => plain.push('\n')
+      '\t' => plain.push(' ')
+      else => plain.push_char(c)
+    }
+  }
+
+  plain
 }
 
 // Cuts a line into rows that fit. Only the spaces at a cut are left out.
