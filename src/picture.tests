@@ -96,6 +96,17 @@ fn lettering(greeting: Str) -> Text {
   lines[8..lines.size - 1].map(line => copy line.trim_prefix("  │").trim_suffix("│")).join("\n")
 }
 
+test "a drawing keeps its shape" {
+  cat = [`   /\_/\`, `  ( o.o )   hi`, `   > ^ <`]
+  expect lettering(cat.join("\n")).lines() == [
+    `                                                    `,
+    `                      /\_/\                         `,
+    `                     ( o.o )   hi                   `,
+    `                      > ^ <                         `,
+    `                                                    `,
+  ]
+}
+
 type Piece =
   | text(Text)
   | word(u8)
