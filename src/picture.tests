@@ -11,7 +11,7 @@ test "the whole picture" {
     "  │                                                    │",
     "  │                  Happy birthday!                   │",
     "  │                                                    │",
-    "  │                     🎂 誕生日                      │",
+    "  │                  🎂 誕生日                         │",
     "  │                                                    │",
     "  ╰─┰┰──┰┰──┰┰──┰┰──┰┰──┰┰──┰┰──┰┰──┰┰──┰┰──┰┰──┰┰──┰┰─╯",
   ]
@@ -184,12 +184,58 @@ fn line_of(pieces: [Piece]) -> Text {
   printf.replace_control_chars(greeting_of(pieces).replace("\n", " ").replace("\u{feff}", ""))
 }
 
+// Returns what should be below the cake. The rows begin in one column, and the widest is centered.
+fn lid_with(rows: [Text]) -> Text {
+  widest = rows.map(row => unicode.display_width(row)).max() else 0
+  left = (52 - widest) / 2
+  var lid = " ".repeat(52)
+  for row in rows {
+    lid.add("\n{" ".repeat(left)}{row}{" ".repeat(52 - left - unicode.display_width(row))}")
+  }
+
+  "{lid}\n{" ".repeat(52)}"
+}
+
 test "lines that fit are drawn exactly as they were written" (drawn: List<List<Piece>>) {
   var lines = drawn.map(pieces => line_of(pieces)).filter(line => unicode.display_width(line) <= 46)
   lines.push("Love, Sam")
-  rows = lines.map(line => unicode.center(line, 52))
-  margin = " ".repeat(52)
-  expect lettering(lines.join("\n")) == "{margin}\n{rows.join("\n")}\n{margin}"
+  expect lettering(lines.join("\n")) == lid_with(lines)
+}
+
+test "any greeting's rows are centered as one block" (pieces: List<Piece>) {
+  greeting = greeting_of(pieces)
+  expect lettering(greeting) == lid_with(wrapped(greeting))
+}
+
+// Returns the row and the column of each character that isn't a space, counted from the first one.
+fn shape_of(text: Str) -> List<(Int, Int, Char)> {
+  var found = List<(Int, Int, Char)>()
+  for row, line in text.lines() {
+    var column = 0
+    for c in line.chars {
+      if c != ' ' { found.push((row, column, c)) }
+      column += unicode.char_width(c)
+    }
+  }
+
+  (top, left, _) = found.first() else return []
+  found.map(((row, column, c)) => (row - top, column - left, c))
+}
+
+table Stroke | text: Str {
+  gap        | " "
+  long_gap   | "       "
+  slash      | "/"
+  box        | "─"
+  wide       | "🎂"
+  accented   | "e\u{301}"
+}
+
+test "no part of a drawing moves against another" (strokes: List<List<Stroke>>) {
+  drawing = strokes
+    .map(line => unicode.truncate(line.map(stroke => stroke.text).join(""), 46, ""))
+    .join("\n")
+  expect shape_of(lettering(drawing)) == shape_of(drawing)
 }
 
 test "a line that's wrapped only loses the spaces where it's broken" (pieces: List<Piece>) {
