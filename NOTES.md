@@ -30,8 +30,10 @@ None.
 - `write`, `blank`, `use` and `erase` save before they print. If that line can't be printed they exit
   with 101, and the card is saved all the same. A closed pipe ends them quietly, with 141.
 - A cell stops wearing at 65,535 cycles, and still stores data.
-- The picture centers each line of the greeting, and wraps one that's over 46 columns wide. It keeps
-  every space except those where it wraps.
+- The picture wraps a line that's over 46 columns wide. It keeps every space except those where it
+  wraps.
+- All of a greeting's rows begin in the same column. The block is centered on the lid by its widest
+  row, counting that row's spaces, and an odd column left over goes on the right.
 - The picture leaves out the direction marks: U+061C, U+200E, U+200F, U+202A to U+202E, and U+2066
   to U+2069. It looks just as it would for the greeting without them. The card still holds them.
 - In the picture, U+2028 and U+2029 each end a line as a line feed does, so a carriage return just

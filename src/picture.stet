@@ -39,9 +39,15 @@ pub fn Picture.new(greeting: Str) -> Picture {
   var rows: List<Row> = [centered("", :casing)]
   for (text, ink) in cake { rows.push(centered(text, ink)) }
   rows.push(centered("", :casing))
-  for line in wrapped(greeting) { rows.push(centered(line, :lettering)) }
+  for text in as_block(wrapped(greeting)) { rows.push(centered(text, :lettering)) }
   rows.push(centered("", :casing))
   Picture { rows }
+}
+
+// Pads the rows to one width, so that they begin in the same column when they're centered.
+fn as_block(rows: [Text]) -> List<Text> {
+  widest = rows.map(row => unicode.display_width(row)).max() else return []
+  rows.map(row => unicode.pad_end(row, widest))
 }
 
 // A card comes from someone else, so its greeting mustn't be able to command the terminal.
