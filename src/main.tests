@@ -270,6 +270,61 @@ test "the card is drawn without color in a pipe" with scenarios {
   })
 }
 
+const above_greeting: List<Text> = [
+  "  ╭─┸┸──┸┸──┸┸──┸┸──┸┸──┸┸──┸┸──┸┸──┸┸──┸┸──┸┸──┸┸──┸┸─╮",
+  "  │                                                    │",
+  "  │                 (   )   (   )   (                  │",
+  "  │                 ┃   ┃   ┃   ┃   ┃                  │",
+  "  │             ╭───┸───┸───┸───┸───┸───╮              │",
+  "  │             │~.~.~.~.~.~.~.~.~.~.~.~│              │",
+  "  │             │   *   o   *   o   *   │              │",
+  "  │          ═══╧═══════════════════════╧═══           │",
+  "  │                                                    │",
+]
+
+const below_greeting: List<Text> = [
+  "  │                                                    │",
+  "  ╰─┰┰──┰┰──┰┰──┰┰──┰┰──┰┰──┰┰──┰┰──┰┰──┰┰──┰┰──┰┰──┰┰─╯",
+  "  4,194,304 cells timed, 0 of 2,048 bits mended.",
+]
+
+// Writes the greeting on the usual chip. It's drawn as these rows, and the card holds all of it.
+fn expect_drawn(greeting: Str, rows: List<Text>) {
+  picture = (above_greeting + rows + below_greeting).join("\n")
+  with_tool(() => {
+    expect run_command("write card", input: greeting) == CommandResult {
+      stdout: "Wore the greeting into 4,194,304 cells. The chip reads as blank.\n",
+    }
+
+    expect run_command("develop card") == CommandResult { stdout: "{picture}\n" }
+    expect run_command("develop card --plain") == CommandResult { stdout: greeting }
+  })
+}
+
+test "pasted text is drawn without its marks, which the card still holds" with scenarios {
+  set_time_limit(120s)
+  pasted = "Dear \u{2068}Rosa\u{2069}, call me on \u{202a}+1 555 0100\u{202c} after dinner\u{2028}"
+    + "\u{200f}מזל טוב!\u{200f}\u{2029}Bye\u{1b}[2J"
+  expect_drawn(pasted, [
+    `  │   Dear Rosa, call me on +1 555 0100 after dinner   │`,
+    `  │   מזל טוב!                                         │`,
+    `  │   Bye�[2J                                          │`,
+  ])
+}
+
+test "a drawing and a wrapped line are drawn as one block" with scenarios {
+  set_time_limit(120s)
+  cat = "   /\\_/\\\n  ( o.o )   hi\n   > ^ <\n\n"
+  expect_drawn(cat + "Many happy returns of the day, from me and from the cat!\n", [
+    `  │        /\_/\                                       │`,
+    `  │       ( o.o )   hi                                 │`,
+    `  │        > ^ <                                       │`,
+    `  │                                                    │`,
+    `  │     Many happy returns of the day, from me and     │`,
+    `  │     from the cat!                                  │`,
+  ])
+}
+
 test "on a terminal, the card rises out of the grain" with scenarios {
   with_tool(() => {
     expect run_command("write card Hooray! --size 16").exit_code == 0
