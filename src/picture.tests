@@ -273,3 +273,10 @@ test "as the grain falls, letters come through and stay, and none is ever wrong"
 
   expect clear == greeting.size
 }
+
+test "an invisible character keeps its neighbors apart while the picture is grainy" {
+  greeting = each("❤\u{200b}\u{fe0f}", "👍\u{feff}\u{1f3fd}").repeat(9)
+  for grain in 0..=300 {
+    for line in Picture(greeting).draw(grain, false) { expect unicode.display_width(line) == 56 }
+  }
+}
