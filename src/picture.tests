@@ -17,15 +17,33 @@ test "the whole picture" {
   ]
 }
 
+fn expect_safe(greeting: Str, grain: Grain) {
+  for line in Picture(greeting).draw(grain, false) {
+    expect unicode.display_width(line) == columns
+    expect not line.chars.any(c => c.is_unsafe_to_print())
+  }
+}
+
 test "any greeting stays inside the frame, and can't command the terminal" (
   text: Text,
   times: u8,
   grain: Grain,
 ) {
-  for line in Picture(text.repeat(times % 20)).draw(grain, false) {
-    expect unicode.display_width(line) == columns
-    expect not line.chars.any(c => c.is_unsafe_to_print())
-  }
+  expect_safe(text.repeat(times % 20), grain)
+}
+
+test "no mix of marks, controls and joined characters breaks the frame or reaches the terminal" (
+  pieces: List<Piece>,
+  grain: Grain,
+) {
+  expect_safe(greeting_of(pieces), grain)
+}
+
+test "no three neighbors break the frame, whichever of them has come through the grain" {
+  parts = ["a", " ", "❤", "👍", "\u{fe0f}", "\u{200b}", "\u{200f}", "\u{1b}"]
+    + Joiner.all.map(joiner => joiner.text)
+  greeting = "{each(parts)}{each(parts)}{each(parts)}".repeat(9)
+  for grain in [0, 60, 130, 200, 400] { expect_safe(greeting, grain) }
 }
 
 test "long lines and long words are wrapped, and nothing is lost" {
