@@ -132,7 +132,9 @@ fn grainy(text: Str, grain: Grain, edit rng: random.Rng) -> Text {
   for character in unicode.graphemes(text) {
     is_space = character == " "
     haze = grain - if is_space { rng.between(100, 700) } else { rng.between(10, 250) }
-    if haze <= 0 {
+
+    // A character with no width has no shade. If it were dropped, its neighbors could join.
+    if haze <= 0 or unicode.display_width(character) == 0 {
       shown.add(character)
     } else {
       shown.add(shade(is_space, haze).repeat(unicode.display_width(character)))
