@@ -25,9 +25,13 @@ Build it with `stet build -o tmp/wornflash`, and put that on your PATH.
       ╰─┰┰──┰┰──┰┰──┰┰──┰┰──┰┰──┰┰──┰┰──┰┰──┰┰──┰┰──┰┰──┰┰─╯
       4,194,304 cells timed, 0 of 512 bits mended.
 
-On a terminal the picture rises out of the grain like a photograph. `develop --plain` prints just the
-greeting, byte for byte, and `wornflash blank decoy.card` makes a card with nothing on it. The exit
-code is 1 for an unreadable card, and 2 for a bad argument or file.
+On a terminal the picture rises out of the grain like a photograph. The greeting is centered as one
+block, so a drawing keeps its shape if its lines fit in 46 columns, and the direction marks in pasted
+text are left out. `develop --plain` prints just the greeting, byte for byte, and
+`wornflash blank decoy.card` makes a card with nothing on it.
+
+The exit code is 1 for an unreadable card, and 2 for a bad argument or file. A faded card may still
+develop on another try.
 
 The usual chip is 512 KiB, or 4,194,304 cells, and holds 1,013 bytes of greeting. `--size` picks
 another power of two, from 16 KiB (21 bytes) to 16,384 KiB (32,757 bytes).
@@ -85,7 +89,10 @@ are only saved by its all-or-nothing calls.
 - That each new chip has cells of its own, and each run fresh noise.
 - That the command line reaches the right code with the right values.
 - The error correction and the layout.
-- That the picture shows all of a greeting, with its spaces, and keeps it inside the frame.
+- That the picture shows all of a greeting but its direction marks, with its spaces, as one centered
+  block, and that a drawing keeps its shape.
+- That no greeting can command the terminal or break the frame, even while the picture is grainy.
+  Every code point is tried between two letters, and longer greetings are generated.
 - That a new card overwrites nothing, and a crash or a second command leaves no card half saved and
   loses no wear.
 - That damage among a card's cells counts as wear, and that a command which can't print its last
