@@ -6,14 +6,20 @@ None.
 ## Rules that must always hold
 1. A freshly written card reads as completely blank, and so does any card after an erase.
 2. My greeting comes back exactly, even after a full erase and a modest amount of ordinary use.
-   That includes a card which has already been sent, and `--plain` gives it byte for byte.
+   That includes a card which has already been sent, and `--plain` gives it byte for byte. If the card
+   has riddles, they come back exactly too, and the greeting comes once they're all answered.
 3. I'm never shown a garbled wish. An unwritten or hopelessly worn card is reported as unreadable.
 4. The developer doesn't cheat. It learns about the chip only by program, erase and read.
 5. Wear that's applied in bulk is the wear that the same cycles would cause one at a time.
 6. No command overwrites another file with a new card, or leaves me with half of one.
 7. A chip of a few million cells is written and developed in seconds, at a few bytes a cell.
 8. A drawing that's laid out with spaces keeps its shape, so long as its lines fit.
-9. No greeting can command the terminal, or break the card's frame.
+9. No greeting or riddle can command the terminal, or break the card's frame.
+10. Short of guessing, nobody can learn an answer, or read anything behind an unanswered riddle, even
+    from the wear counts in the card file. Lengths may show.
+11. An accepted answer always opens its riddle, and no other does. A fading card never calls a right
+    answer wrong.
+12. A program from before there were riddles finds a card with riddles unreadable.
 
 ## Other rules
 - A modest amount of ordinary use is 10,000 rewrites of every page.
@@ -41,5 +47,21 @@ None.
 - The picture shows a tab as a space and any other control character as U+FFFD. It leaves out a byte
   order mark at the start. It's animated only if it fits on the terminal, and has no color under
   NO_COLOR.
-- The card file holds each cell's wear count, so it's a puzzle and not a safe place for secrets.
+- The card file holds each cell's wear count, so anyone who has it can read a first riddle, or a
+  greeting that has no riddles.
 - The card file has no checksum of its own. Damage among its cells counts as wear.
+
+### Riddles
+- White space is what Unicode calls so, which includes no-break spaces but not zero-width ones. Case
+  follows Unicode's default rules, so Turkish `ı` doesn't match `I`. Look-alikes such as `²` and `2`,
+  or `’` and `'`, don't match.
+- In a riddles file, an indent or a blank line may have any white space and direction marks, so that
+  a pasted mark can't make an answer part of a riddle. A byte order mark at the start is dropped.
+- Blank lines between two answers aren't a riddle, so both answers are for the riddle above.
+- Only a file's first mistake is reported. A riddle with no answer is reported at its first line.
+- An answer that's given twice takes its 64 bytes twice.
+- The value of `--answer` may begin with a dash. One that's empty or isn't UTF-8 is a wrong answer.
+- A wrong `--answer` exits with 4 on a terminal too, and right ones skip their riddles there.
+- At the prompt, an answer is empty if it's empty for matching. One that isn't UTF-8, or is over
+  1 MiB, is wrong.
+- On a terminal, each riddle rises out of the grain as a greeting does, with its number below it.
