@@ -2,6 +2,7 @@
 import printf
 import random
 import unicode
+import ./matching
 
 const text_columns = 46
 const lid_columns = 52
@@ -60,7 +61,7 @@ fn plain_text(greeting: Str) -> Text {
   var plain = ""
   for c in greeting.chars {
     match c {
-      '\u{61c}' | '\u{200e}' | '\u{200f}' | '\u{202a}'..='\u{202e}' | '\u{2066}'..='\u{2069}' => {}
+      _ if matching.is_direction_mark(c) => {}
       '\u{2028}' | '\u{2029}' => plain.push('\n')
       '\t' => plain.push(' ')
       else => plain.push_char(c)
