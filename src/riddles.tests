@@ -1,0 +1,62 @@
+test "the ticket's file" {
+  file = "What has keys,\n  but opens no locks?\nanswer: piano\nanswer: a piano\n\n"
+    + "Where did we meet?\r\n\r\n  (It had a red door.)\r\n\r\n  Answer: Café Straße\r\n"
+  expect parse(file) == [
+    Riddle { text: "What has keys,\n  but opens no locks?", answers: [" piano", " a piano"] },
+    Riddle { text: "Where did we meet?\n\n  (It had a red door.)", answers: [" Café Straße"] },
+  ]
+}
+
+test "an answer's label may be in any case, after any indent" {
+  line = each("", "  ", "\t", "\u{a0}\u{3000}", "\u{200f}") + each("answer:", "ANSWER:", "aNsWeR:")
+  expect parse("Why?\n{line}a: b") == [Riddle { text: "Why?", answers: ["a: b"] }]
+}
+
+test "a line that only looks like an answer is part of the riddle" {
+  line =
+    each("answer", "answer : x", "answers: x", "The answer: x", "答えは何", "a\rb\u{2028}answer: x")
+  expect parse("{line}\nanswer:y") == [Riddle { text: line, answers: ["y"] }]
+}
+
+test "a byte order mark and blank lines around a riddle are dropped, but its spaces are kept" {
+  expect parse("\u{feff} \n\t\n  Why? \n \n so\t\n\u{200e}\u{a0}\nanswer:x\n\n \n")
+    == [Riddle { text: "  Why? \n \n so\t", answers: ["x"] }]
+}
+
+test "blank lines between answers aren't a riddle" {
+  expect parse("Why?\nanswer:x\n\n \nanswer:y") == [Riddle { text: "Why?", answers: ["x", "y"] }]
+}
+
+test "a mistake is reported with its line" {
+  expect parse(each("", "\n \r\n", "\u{feff}")) fails :no_riddle
+  expect parse("What has keys?\nanswer: piano\n\nWhere did we meet?\n") fails :unanswered(4)
+  expect parse("\r\nWhat\r\nhas keys?") fails :unanswered(2)
+  expect parse("\n\nanswer: piano\nWhy?\nanswer:") fails :stray_answer(3)
+  expect parse("Why?\nanswer: x\nanswer:{each("", " \u{200f}\u{a0}")}\nHow?") fails :empty_answer(3)
+}
+
+// The parts of one riddle in a file. Each line gets a word of ours, so that it's what it seems.
+data Draft { lines: (Text, List<Text>), answers: (Text, List<Text>), gap: u8, indent: u8 }
+
+fn one_line(text: Str) -> Text { text.replace("\n", "").replace("\r", "") }
+
+test "any riddles are read back as they were written" (
+  first: Draft,
+  more: List<Draft>,
+  has_cr: Bool,
+) {
+  var file = List<Text>(), expected = List<Riddle>()
+  for draft in [first] + more {
+    lines = ([draft.lines.0] + draft.lines.1).map(text => "Why {one_line(text)}")
+    answers = ([draft.answers.0] + draft.answers.1).map(text => "{one_line(text)} so")
+    gap = List.filled(draft.gap % 3, " ".repeat(draft.indent % 2))
+    file += gap + lines + gap
+    for answer in answers {
+      file += ["{" ".repeat(draft.indent % 5)}answer:{answer}"] + gap
+    }
+
+    expected.push(Riddle { text: lines.join("\n"), answers })
+  }
+
+  expect parse(file.join(if has_cr { "\r\n" } else { "\n" })) == expected
+}
