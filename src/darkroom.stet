@@ -15,11 +15,11 @@ const clear_rest_of_row = "\u{1b}[K"
 const clear_below = "\u{1b}[J"
 fn cursor_up(rows: Size) -> Text { "\u{1b}[{rows}A" }
 
-pub fn show(developed: Developed) {
-  claim before Picture.new(greeting) { greeting == developed.greeting }
+pub fn show(developed: Developed, greeting: Str) {
+  claim before Picture.new(drawn) { drawn == greeting }
 
   has_color = terminal.palette(:output) is not :plain | :no_color
-  card = Picture(developed.greeting)
+  card = Picture(greeting)
   stages = developed.stages()
   bits = developed.layout.bits
   last = stages.last() else panic("every chip has cells")

@@ -1,21 +1,21 @@
-// Turns the timings of a chip's cells back into the greeting.
+// Turns the timings of a chip's cells back into the message.
 import ./ecc
 import ./flash { Flash }
-import ./frame
+import ./frame { Message }
 import ./layout { Layout }
 import ./stopwatch { Timings }
 
-pub type Developed { pub readonly greeting: Text, pub readonly layout: Layout, timings: Timings }
-  where @greeting.size <= @layout.room()
+pub type Developed { pub readonly message: Message, pub readonly layout: Layout, timings: Timings }
+  where @message.bytes().size <= @layout.room()
 
-// The chip was never written, or its greeting has worn away. There's no telling which.
+// The chip was never written, or its message has worn away. There's no telling which.
 pub data Unreadable {}
 
 // It takes no arguments and may use no other operation, so the pins are all that it has to go on.
 pub fn develop() -> Developed fails Unreadable uses Flash.program, Flash.erase, Flash.read {
-  // The greeting is one that a frame's checksum vouched for.
+  // The message is one that a frame's checksum vouched for.
   claim if succeeds {
-    any frame.unseal(_) returned some(checked) { checked == result.greeting }
+    any frame.unseal(_) returned some(checked) { checked == result.message }
   }
 
   timings = stopwatch.time_chip()
@@ -25,8 +25,8 @@ pub fn develop() -> Developed fails Unreadable uses Flash.program, Flash.erase, 
     var votes = List.filled(guess.bits, i32(0))
     add_votes(edit votes, guess, timings.leads, 0)
     decoded = ecc.decode(votes)
-    if frame.unseal(decoded) is some(greeting) {
-      return Developed { greeting, layout: guess, timings }
+    if frame.unseal(decoded) is some(message) {
+      return Developed { message, layout: guess, timings }
     }
   }
 
@@ -39,7 +39,7 @@ pub data Stage { cells: Size, wrong_bits: Size }
 // Looks back at how the votes settled. The stages run from one copy of the frame to the whole chip.
 pub fn Developed.stages(self) -> List<Stage> {
   leads = @timings.leads
-  coded = ecc.encode(frame.seal(@greeting, @layout.frame_size()))
+  coded = ecc.encode(frame.seal(@message, @layout.frame_size()))
   var stages = List<Stage>(), votes = List.filled(@layout.bits, i32(0)), counted: Size = 0
   while counted < leads.size {
     // Noise shrinks with the square root of the count, so even progress takes ever longer steps.

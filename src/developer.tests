@@ -9,14 +9,23 @@ import ./sender
 
 fn written(greeting: Str, size: Kib, seed: u64) -> Socket {
   var socket = Socket(Chip(size, u32.wrap(seed)), seed)
-  with Rig = edit socket { sender.write(greeting, size) }
+  with Rig = edit socket { sender.write(:greeting(greeting), size) }
   socket
 }
 
 test "any greeting comes back exactly" (text: Text, seed: u64) {
   set_time_limit(120s)
   greeting = text.first_bytes(21)
-  with Flash = written(greeting, 16, seed) { expect develop().greeting == greeting }
+  with Flash = written(greeting, 16, seed) { expect develop().message == :greeting(greeting) }
+}
+
+test "any trail comes back exactly, and isn't taken for a greeting" (bytes: List<u8>, seed: u64) {
+  set_time_limit(120s)
+  trail = Message.trail(bytes.first_items(21))
+  with Flash, Rig = Socket(Chip(16, u32.wrap(seed)), seed) {
+    sender.write(trail, 16)
+    expect develop().message == trail
+  }
 }
 
 test "a greeting comes back from either side of a frame's size" {
@@ -24,7 +33,7 @@ test "a greeting comes back from either side of a frame's size" {
   greeting = "🎂 for you, and many more to come, year after year after year".first_bytes(length)
   with Flash = written(greeting, 32, 1) {
     developed = develop()
-    expect developed.greeting == greeting and developed.layout.bits == bits
+    expect developed.message == :greeting(greeting) and developed.layout.bits == bits
   }
 }
 
@@ -58,11 +67,11 @@ test "a card that the first edition wrote is still developed" {
   )
   card = sent(greeting, size, serial).chip.to_file()
   expect codec.hex(sha256.sha256(card)) == digest
-  with Flash = Socket(Chip.from_file(card), 2) { expect develop().greeting == greeting }
+  with Flash = Socket(Chip.from_file(card), 2) { expect develop().message == :greeting(greeting) }
 }
 
 test "a chip can be developed again" with Flash = written("Encore!", 16, 1) {
-  for _ in 0..3 { expect develop().greeting == "Encore!" }
+  for _ in 0..3 { expect develop().message == :greeting("Encore!") }
 }
 
 test "an unwritten chip is unreadable" with Flash = Socket(Chip(16, each(u32(0), 1, 2)), 3) {
@@ -73,7 +82,7 @@ test "a greeting survives the loss of half its pages"
     with Flash, Rig = written("Still here", 16, 1) {
   stride = each(1, 2)
   for i in 0..16 { Rig.cycle(i * stride, flash.zero_page, 100_000) }
-  expect develop().greeting == "Still here"
+  expect develop().message == :greeting("Still here")
 }
 
 // A chip of 32 pages with no noise, whose cells are all alike except on one page. There the cells
@@ -100,7 +109,7 @@ test "every page has a say, so any one that's clear is enough" {
   set_time_limit(120s)
   page = each(0..32)
   stencil = first_edition.page_data(first_edition.coded_frame("Still here"), page)
-  with Flash = OneGoodPage { page, stencil } { expect develop().greeting == "Still here" }
+  with Flash = OneGoodPage { page, stencil } { expect develop().message == :greeting("Still here") }
 }
 
 // Text does this: the top bit of each byte is always 0, so that column takes all of the wear.
@@ -108,7 +117,7 @@ test "a greeting survives data that wears the same columns every time"
     with Flash, Rig = written("Still here", 16, 1) {
   pattern = each(u8(0b0111_1111), 0b0101_0101)
   for page in 0..32 { Rig.cycle(page, [pattern; flash.page_bytes], 10_000) }
-  expect develop().greeting == "Still here"
+  expect develop().message == :greeting("Still here")
 }
 
 // The smallest chip, filled to the last byte, has as few copies as any card does.
@@ -126,7 +135,7 @@ fn used(rewrites: everyday.Rewrites, seed: u64) -> Socket {
 
 test "the longest greeting survives 10,000 rewrites and an erase" (seed: u64) {
   set_time_limit(120s)
-  with Flash = used(10_000, seed) { expect develop().greeting == longest }
+  with Flash = used(10_000, seed) { expect develop().message == :greeting(longest) }
 }
 
 test "a hopelessly worn chip is unreadable" (seed: u64) {
@@ -144,7 +153,7 @@ test "a fading greeting is exact until it's unreadable, and never garbled" {
         continue
       }
 
-      expect developed.greeting == longest
+      expect developed.message == :greeting(longest)
       readable += 1
     }
   }

@@ -1,13 +1,21 @@
 test "the format, worked by hand" {
-  frame = seal("Hi", 13)
+  frame = seal(:greeting("Hi"), 13)
   expect frame[..5] == [2, 0, 'H', 'i', 0]
   expect frame[5..] == crc.crc64(0, frame[..5]).le_bytes()
-  expect unseal(frame) == "Hi"
+  expect unseal(frame) == :greeting("Hi")
+}
+
+test "a trail's frame differs only in its checksum, and needn't be UTF-8" {
+  frame = seal(:trail(['H', 0xff]), 13)
+  expect frame[..5] == [2, 0, 'H', 0xff, 0]
+  expect frame[5..] == (~crc.crc64(0, frame[..5])).le_bytes()
+  expect unseal(frame) == :trail(['H', 0xff])
 }
 
 test "a frame with any bit flipped is refused" {
+  message = each(Message.greeting("Joyeux 40ᵉ"), Message.trail([1, 2, 0xff]))
   for bit in 0..31 * 8 {
-    var frame = seal("Joyeux 40ᵉ", 31)
+    var frame = seal(message, 31)
     frame[bit / 8] ^= u8(1) << (bit % 8)
     expect unseal(frame) is none
   }

@@ -100,7 +100,7 @@ fn written_chip(greeting: Str, size: Kib) -> Chip {
   claim if succeeds { result.is_erased() }
 
   var socket = power_on(new_chip(size))
-  with Rig = edit socket { sender.write(greeting, size) } catch _ {
+  with Rig = edit socket { sender.write(:greeting(greeting), size) } catch _ {
     fail too_long(greeting.size, size)
   }
 
@@ -202,17 +202,22 @@ fn develop(card: Path, is_plain: Bool) {
   // Nothing is printed until a greeting has been developed, and --plain prints exactly that.
   claim never uses Stdout except [io.with_stdout, darkroom.show]
   claim before io.with_stdout(_) { developer.develop returned _ }
-  claim before darkroom.show(shown) {
-    any developer.develop returned developed { shown.greeting == developed.greeting }
+  claim before darkroom.show(_, shown) {
+    any developer.develop returned developed {
+      developed.message is :greeting(text) and shown == text
+    }
   }
 
   claim if succeeds and is_plain {
-    any developer.develop returned developed { io.printed() == developed.greeting }
+    any developer.develop returned developed {
+      developed.message is :greeting(text) and io.printed() == text
+    }
   }
 
   socket = power_on(Chip.from_file(io.read(card, max_file_bytes)))
   developed = with Flash = take socket { developer.develop() }
-  if is_plain { io.with_stdout(add => add(developed.greeting)) } else { darkroom.show(developed) }
+  :greeting(greeting) = developed.message else fail developer.Unreadable {}
+  if is_plain { io.with_stdout(add => add(greeting)) } else { darkroom.show(developed, greeting) }
 }
 
 fn run(command: Command) {

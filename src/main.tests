@@ -211,7 +211,7 @@ test "an erase and a dump at once act as if one ran after the other" with scenar
 
 fn with_written_card(scene: fn()) {
   var socket = Socket(Chip(16, 1), 2)
-  with Rig = edit socket { sender.write("Hooray!", 16) } catch _ { panic("it fits") }
+  with Rig = edit socket { sender.write(:greeting("Hooray!"), 16) } catch _ { panic("it fits") }
   with_tool(() => {
     scenarios.write_file("card", socket.chip.to_file())
     scene()

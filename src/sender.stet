@@ -1,7 +1,7 @@
-// Writes a greeting by wearing out one cell of each pair.
+// Writes a message by wearing out one cell of each pair.
 import ./ecc
 import ./flash { Kib, Page, Rig }
-import ./frame
+import ./frame { Message }
 import ./layout { Layout, page_pairs }
 
 // This makes a cell about 5% faster, which is less than cells differ by nature.
@@ -10,8 +10,8 @@ pub const cycles: u32 = 5000
 pub data TooLong {}
 
 // Leaves every page erased.
-pub fn write(greeting: Str, size: Kib) uses Rig {
-  // A greeting is never cut short to fit, and one that's refused causes no wear.
+pub fn write(message: Message, size: Kib) uses Rig {
+  // A message is never cut short to fit, and one that's refused causes no wear.
   claim if fails { Rig.cycle never called }
 
   // Every page is cycled, and a cycle ends with an erase.
@@ -21,9 +21,9 @@ pub fn write(greeting: Str, size: Kib) uses Rig {
 
   claim before Rig.cycle(_, _, count) { count > 0 }
 
-  chosen = layout.layouts(size).first_where(each => greeting.size <= each.room())
+  chosen = layout.layouts(size).first_where(each => message.bytes().size <= each.room())
     else fail TooLong {}
-  coded = ecc.encode(frame.seal(greeting, chosen.frame_size()))
+  coded = ecc.encode(frame.seal(message, chosen.frame_size()))
   for page in 0..flash.pages(size) { Rig.cycle(page, stencil(coded, chosen, page), cycles) }
 }
 

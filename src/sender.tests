@@ -3,12 +3,12 @@ import ./first_edition
 import ./flash { Flash }
 
 test "a written chip reads as blank" with Flash, Rig = Socket(Chip(16, 1), 2) {
-  write("Happy birthday!", 16)
+  write(:greeting("Happy birthday!"), 16)
   for page in 0..32 { expect Flash.read(page) == flash.blank_page }
 }
 
 test "one cell of every pair is worn" with Rig = Socket(Chip(16, 1), 2) {
-  write("Happy birthday!", 16)
+  write(:greeting("Happy birthday!"), 16)
   expect Rig.cycle.calls.size == 32
   for page, call in Rig.cycle.calls {
     expect call.args.page == page and call.args.cycles == 5000
@@ -17,14 +17,14 @@ test "one cell of every pair is worn" with Rig = Socket(Chip(16, 1), 2) {
 }
 
 test "a greeting that's a byte too long is refused" with Rig = Socket(Chip(16, 1), 2) {
-  expect write("x".repeat(22), 16) fails TooLong {}
-  expect write("x".repeat(21), 16) succeeds
+  expect write(:greeting("x".repeat(22)), 16) fails TooLong {}
+  expect write(:greeting("x".repeat(21)), 16) succeeds
 }
 
 test "a greeting wears the cells that it did in the first edition" (text: Text)
     with Rig = Socket(Chip(32, 1), 2) {
   greeting = text.first_bytes(53)
-  write(greeting, 32)
+  write(:greeting(greeting), 32)
   coded = first_edition.coded_frame(greeting)
   expect Rig.cycle.calls.size == 64
   for page, call in Rig.cycle.calls {
@@ -40,7 +40,7 @@ test "every layout is as it was in the first edition, up to the largest chip's l
   for chosen in layouts {
     greeting = "Many happy returns! ".repeat(2000).first_bytes(chosen.room())
     expected = first_edition.coded_frame(greeting)
-    coded = ecc.encode(frame.seal(greeting, chosen.frame_size()))
+    coded = ecc.encode(frame.seal(:greeting(greeting), chosen.frame_size()))
     expect coded == expected
     for page in [0, 1, 1000, 32_767] {
       expect stencil(coded, chosen, page) == first_edition.page_data(expected, page)
