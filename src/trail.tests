@@ -1,0 +1,89 @@
+const hunt: List<Riddle> = [
+  Riddle { text: "What has keys?", answers: ["piano", "a piano"] },
+  Riddle { text: "Where did we meet?", answers: ["café"] },
+]
+
+fn given(answers: [Text]) -> List<List<u8>> { answers.map(answer => copy answer.bytes) }
+
+test "each answer brings the next riddle, and the last the greeting" {
+  message = hide("Hooray!", hunt)
+  expect follow(message, []) is :riddle(Gate { number: 1, count: 2, text: "What has keys?", .. })
+  expect follow(message, given([each("piano", " A  PIANO")]))
+    is :riddle(Gate { number: 2, count: 2, text: "Where did we meet?", .. })
+  expect follow(message, given(["piano", "CAFE\u{301}"])) == :greeting("Hooray!")
+  expect follow(message, given(["piano", "café", "left over"])) == :greeting("Hooray!")
+}
+
+test "the first wrong answer is reported" {
+  message = hide("Hooray!", hunt)
+  expect follow(message, given(["café", "piano"])) fails WrongAnswer { number: 1 }
+  expect follow(message, given(["", "café"])) fails WrongAnswer { number: 1 }
+  expect follow(message, given(["piano", "cafe", "café"])) fails WrongAnswer { number: 2 }
+}
+
+test "an answer that isn't UTF-8 is wrong, even if U+FFFD is right" {
+  message = hide("Hooray!", [Riddle { text: "Why?", answers: ["caf\u{fffd}", "caf"] }])
+  expect follow(message, [['c', 'a', 'f', 0xe9]]) fails WrongAnswer { number: 1 }
+}
+
+test "a greeting with no riddles is left as it is, and ignores any answers" {
+  expect hide("Hooray!", []) == :greeting("Hooray!")
+  expect follow(:greeting("Hooray!"), [[0xff]]) == :greeting("Hooray!")
+}
+
+test "an answer takes 64 bytes of room, whatever its length" {
+  expect room_needed("Hooray!", hunt) == 7 + 14 + 18 + 3 * 64
+  expect room_needed("é", [Riddle { text: "é", answers: ["x".repeat(1000)] }]) == 68
+}
+
+// There are few words, so that riddles often share an answer. Each has two spellings that match.
+table Word | written: Str | typed: Str {
+  piano    | "a piano"    | "APIANO"
+  cafe     | "cafe"       | "Cafe"
+  accented | "café"       | "CAFE\u{301}"
+  five     | "5"          | "\u{200e}5"
+  minus    | "-5"         | "- 5"
+}
+
+data Draft { text: Text, first: Word, others: List<Word> }
+
+fn Draft.words(self) -> List<Word> { [@first] + @others.first_items(5) }
+
+test "at every riddle of any trail, just its own answers open it" (
+  greeting: Text,
+  drafts: List<Draft>,
+) {
+  set_time_limit(120s)
+  riddles = drafts.map(draft => Riddle {
+    text: draft.text,
+    answers: draft.words().map(word => copy word.written),
+  })
+
+  if room_needed(greeting, riddles) > 32_757 { return }
+  message = hide(greeting, riddles)
+  expect message.bytes().size <= room_needed(greeting, riddles)
+
+  var stop = follow(message, [])
+  for at, draft in drafts {
+    :riddle(gate) = copy stop else panic("the greeting came early")
+    expect gate.number == at + 1 and gate.count == drafts.size and gate.text == draft.text
+    stop = gate.open(draft.first.written) else panic("the riddle didn't open")
+    for word in Word.all {
+      expect gate.open(word.typed) == if draft.words().has(word) { some(stop) } else { none }
+    }
+  }
+
+  expect stop == :greeting(greeting)
+}
+
+test "bytes that aren't a trail are refused" {
+  whole = hide("Hooray!", hunt).bytes()
+  for end in 0..2 + 4 + 14 + 2 * 48 { expect follow(:trail(whole[..end]), []) fails Malformed {} }
+  expect follow(:trail([1, 0, 1, 0, 0, 0, 0xff]), []) fails Malformed {}
+}
+
+test "a forged trail causes no panic" (at: u8, byte: u8) {
+  var bytes = copy hide("Hooray!", hunt).bytes()
+  bytes[at % bytes.size] = byte
+  _ = follow(:trail(bytes), given(["piano", "café"])) catch _ {}
+}
