@@ -87,3 +87,57 @@ test "a forged trail causes no panic" (at: u8, byte: u8) {
   bytes[at % bytes.size] = byte
   _ = follow(:trail(bytes), given(["piano", "café"])) catch _ {}
 }
+
+// These look at a trail as a snoop would, who has read it from the card file's wear counts.
+
+// It's as regular as it can be, so that any pattern which got through would show.
+const monotone: List<Riddle> = [
+  Riddle { text: "aaaaaaaaaaaaaaaa", answers: ["aaaaaaaa", "aaaaaaaa"] },
+  Riddle { text: "aaaaaaaaaaaaaaaa", answers: ["aaaaaaaa"] },
+  Riddle { text: "aaaaaaaaaaaaaaaa", answers: ["aaaaaaaa"] },
+]
+
+// Returns all that follows a riddle's text, in a new trail whose earlier riddles were answered.
+fn unanswered_part(answered: Size) -> List<u8> {
+  stop = follow(hide("a".repeat(100), monotone), given(List.filled(answered, "aaaaaaaa")))
+  :riddle(gate) = stop else panic("the greeting came early")
+  gate.locks.join([]) + gate.behind
+}
+
+test "every bit after an unanswered riddle is as likely to be 1 as 0" {
+  answered = each(0..3)
+  parts = List.filled_by(400, _ => unanswered_part(answered))
+  for bit in 0..8 * parts[0].size {
+    expect 120 < parts.count(part => (part[bit / 8] >> (bit % 8)) & 1 == 1) < 280
+  }
+}
+
+test "nothing after an unanswered riddle is repeated, in its own trail or in another" {
+  answered = each(0..3)
+  var seen = Set<u64>()
+  for _ in 0..20 {
+    part = unanswered_part(answered)
+    for at in 0..=part.size - 8 { expect seen.add(part.load_le64(at)) }
+  }
+}
+
+fn key_of(gate: Gate, answer: Str) -> lock.Key {
+  lock.open(gate.locks[0], answer) else panic("that's the wrong answer")
+}
+
+test "neither a later answer nor any of the card's own bytes is a way around a riddle" {
+  message = hide("Hooray!", hunt)
+  bytes = message.bytes()
+  :riddle(first) = follow(message, []) else panic("the greeting came early")
+  :riddle(second) = follow(message, given(["piano"])) else panic("the greeting came early")
+  expect key_of(first, "piano") != key_of(second, "cafe\u{301}")
+
+  for at in 0..=bytes.size - lock.size {
+    expect lock.open(bytes[at..at + lock.size], "cafe\u{301}") is none
+  }
+
+  // A key isn't left in the open, or masked by something else that's on the card.
+  key = key_of(first, "piano")
+  blocks = List.filled_by(bytes.size - 15, at => bytes.load_le64(at)) + [0]
+  for block in blocks { expect not blocks.has(block ^ key.load_le64(0)) }
+}
