@@ -9,7 +9,9 @@ import ./everyday { Rewrites }
 import ./flash { Flash, Kib, Rig }
 import ./hex_dump
 import ./layout
+import ./riddles { Riddle }
 import ./sender
+import ./trail
 
 // A new card never replaces a file, and a change to a card is saved whole or not at all.
 claim never uses files except [io.read, io.save_new, io.update]
@@ -28,15 +30,20 @@ claim before io.read_stdin(max_bytes) { max_bytes <= 512 << 20 }
 data Options { command: Command }
 
 type Command =
-  | write(card: cli.File, greeting: Text?, Order)  // make a card (GREETING defaults to stdin)
-  | blank(card: cli.File, Order)                   // make a card with nothing on it
-  | dump(card: cli.File)                           // read the chip in the ordinary way
-  | use(card: cli.File, Use)                       // fill the chip with other data, over and over
-  | erase(card: cli.File)                          // erase the whole chip
-  | develop(card: cli.File, Viewing)               // time the cells, and reveal the greeting
+  | write(card: cli.File, greeting: Text?, Letter)  // make a card (GREETING defaults to stdin)
+  | blank(card: cli.File, Order)                    // make a card with nothing on it
+  | dump(card: cli.File)                            // read the chip in the ordinary way
+  | use(card: cli.File, Use)                        // fill the chip with other data, over and over
+  | erase(card: cli.File)                           // erase the whole chip
+  | develop(card: cli.File, Viewing)                // time the cells, and reveal the greeting
 
 data Order {
   size: Kib = 512,  // the chip's size, at 8,192 cells a KiB
+}
+
+data Letter {
+  size: Kib = 512,     // the chip's size, at 8,192 cells a KiB
+  riddles: cli.File?,  // hide the greeting behind these, each followed by `answer: TEXT` lines
 }
 
 data Use {
@@ -49,6 +56,7 @@ data Viewing {
 
 Options is cli.Cli { command as "COMMAND" }
 Order is cli.Cli { size as "--size KIB" }
+Letter is cli.Cli { size as "--size KIB", riddles as "--riddles FILE" }
 Use is cli.Cli { rewrites as "--rewrites N" }
 
 // Something that the user gave us won't do.
@@ -85,36 +93,47 @@ fn read_greeting(argument: Text?) -> Text {
   greeting
 }
 
-fn too_long(length: Size, size: Kib) -> Refused {
+const max_riddles_bytes = 1 << 20
+
+fn read_riddles(file: Path?) -> List<Riddle> {
+  path = file else return []
+  contents = io.read(path, max_riddles_bytes)
+  text = contents.utf8() else fail Refused { message: "the riddles file isn't UTF-8" }
+  riddles.parse(text) catch mistake { fail Refused { message: mistake.message() } }
+}
+
+fn too_long(length: Size, has_riddles: Bool, size: Kib) -> Refused {
+  subject = if has_riddles { "the greeting and its riddles need" } else { "the greeting has" }
   advice = match layout.smallest_chip_for(length) {
     some(enough) => "try --size {enough}"
     none => "the largest holds {layout.room(flash.max_kib)}"
   }
 
-  Refused {
-    message: "the greeting has {length} bytes, but this chip holds {layout.room(size)}; {advice}",
-  }
+  Refused { message: "{subject} {length} bytes, but this chip holds {layout.room(size)}; {advice}" }
 }
 
-fn written_chip(greeting: Str, size: Kib) -> Chip {
+fn written_chip(greeting: Str, hunt: [Riddle], size: Kib) -> Chip {
   claim if succeeds { result.is_erased() }
 
+  needed = trail.room_needed(greeting, hunt)
+  if needed > layout.room(size) { fail too_long(needed, not hunt.is_empty(), size) }
+  message = trail.hide(greeting, hunt)
   var socket = power_on(new_chip(size))
-  with Rig = edit socket { sender.write(:greeting(greeting), size) } catch _ {
-    fail too_long(greeting.size, size)
+  with Rig = edit socket { sender.write(message, size) } catch _ {
+    panic("a message takes no more than the room that it needs")
   }
 
   socket.chip
 }
 
-fn write(card: Path, greeting: Str, size: Kib) {
+fn write(card: Path, greeting: Str, hunt: [Riddle], size: Kib) {
   claim never uses files except [io.save_new]
   claim if succeeds { io.save_new(card) returned _ }
 
-  io.save_new(card, written_chip(greeting, size).to_file())
-  Console.print(
-    "Wore the greeting into {flash.cells(size).with_commas()} cells. The chip reads as blank."
-  )
+  io.save_new(card, written_chip(greeting, hunt, size).to_file())
+  extra = if hunt.is_empty() { "" } else { " and {hunt.size.with_noun("riddle")}" }
+  cells = flash.cells(size).with_commas()
+  Console.print("Wore the greeting{extra} into {cells} cells. The chip reads as blank.")
 }
 
 fn blank(card: Path, size: Kib) {
@@ -222,7 +241,11 @@ fn develop(card: Path, is_plain: Bool) {
 
 fn run(command: Command) {
   match command {
-    :write(card, greeting, order) => write(card.path(), read_greeting(greeting), order.size)
+    :write(card, greeting, letter) => {
+      // A mistake in the riddles is reported before the sender has typed a greeting.
+      hunt = read_riddles(letter.riddles?.path())
+      write(card.path(), read_greeting(greeting), hunt, letter.size)
+    }
     :blank(card, order) => blank(card.path(), order.size)
     :dump(card) => dump(card.path())
     :use(card, how) => use(card.path(), how.rewrites)

@@ -338,3 +338,60 @@ test "on a terminal, the card rises out of the grain" with scenarios {
     expect last.contains("131,072 cells timed, 0 of 512 bits mended.")
   })
 }
+
+const hunt_file = "What has keys,\n  but opens no locks?\nanswer: piano\nanswer: a piano\n\n"
+  + "Where did we meet?\r\n\r\n  (It had a red door.)\r\n\r\n  Answer: Café Straße\r\n"
+
+fn write_with(file: [u8], arguments: Str) -> CommandResult {
+  scenarios.write_file("hunt.txt", file)
+  run_command("write card {arguments} --riddles hunt.txt")
+}
+
+test "a card with riddles reads as blank" with scenarios {
+  with_tool(() => {
+    expect write_with("Why?\nanswer: x", "Hooray! --size 64") == CommandResult {
+      stdout: "Wore the greeting and 1 riddle into 524,288 cells. The chip reads as blank.\n",
+    }
+
+    expect run_command("dump card").stdout == blank_dump.stdout.replace("004000", "010000")
+  })
+}
+
+test "a riddles file that won't do makes no card" with scenarios {
+  with_tool(() => {
+    expect run_command("write card Hooray! --riddles missing")
+      == refusal(`"missing": no such file or folder`)
+    expect write_with("Why?\nanswer: ".bytes + [0xe9], "Hooray!")
+      == refusal("the riddles file isn't UTF-8")
+    expect write_with("\n", "Hooray!") == refusal("the riddles file has no riddle")
+    expect write_with("What has keys?\nanswer: piano\n\nWhere did we meet?\n", "Hooray!")
+      == refusal("the riddle on line 4 has no answer")
+    expect write_with("\nanswer: piano\n", "Hooray!")
+      == refusal("the answer on line 2 has no riddle")
+    expect write_with("Why?\n\nanswer: \u{200f}\n", "Hooray!")
+      == refusal("the answer on line 3 is empty")
+    expect read_file_bytes("card") is none
+  })
+}
+
+test "a riddles file may have 1 MiB, and no more" with scenarios {
+  set_time_limit(120s)
+  file = "Why?\nanswer: x".pad_end(1 << 20)
+  with_tool(() => {
+    expect write_with(file + " ", "Hooray! --size 64") == refusal(`"hunt.txt": it's too large`)
+    expect write_with(file, "Hooray! --size 64").exit_code == 0
+  })
+}
+
+test "the greeting, the riddles and 64 bytes an answer have to fit" with scenarios {
+  tight = "What has many keys, but no locks?\nanswer: piano\n"
+  need = "the greeting and its riddles need"
+  with_tool(() => {
+    expect write_with(tight, "'Happy birthday, Rosa!' --size 64")
+      == refusal("{need} 118 bytes, but this chip holds 117; try --size 128")
+    expect write_with("?\nanswer:x\n".repeat(2000), "Hi")
+      == refusal("{need} 130002 bytes, but this chip holds 1013; the largest holds 32757")
+    expect read_file_bytes("card") is none
+    expect write_with(tight, "'Happy birthday, Rosa' --size 64").exit_code == 0
+  })
+}
