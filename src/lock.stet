@@ -24,7 +24,8 @@ pub fn open(lock: [u8], normal_form: Str) -> Key? {
   require lock.size == size
 
   digest = sha256.hmac_bytes(lock[..16], normal_form)
-  if digest[..16] == lock[16..32] { masked(lock[32..], digest[16..]) } else { none }
+  if not sha256.constant_time_eq(digest[..16], lock[16..32]) { return none }
+  masked(lock[32..], digest[16..])
 }
 
 fn masked(key: [u8], mask: [u8]) -> Key {
