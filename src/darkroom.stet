@@ -1,13 +1,14 @@
 // Shows a developed card to its recipient.
 //
 // On a terminal the picture rises out of the grain, at the pace at which the votes really settled.
-// That's a replay: nothing is shown until the greeting has passed its checksum.
+// That's a replay: nothing is shown until the message has passed its checksum.
 import io
 import tasks
 import terminal
 import unix { Terminal }
 import ./developer { Developed, Stage }
 import ./picture { Picture }
+import ./trail { Stop }
 
 const time_per_stage = 130ms
 
@@ -15,20 +16,21 @@ const clear_rest_of_row = "\u{1b}[K"
 const clear_below = "\u{1b}[J"
 fn cursor_up(rows: Size) -> Text { "\u{1b}[{rows}A" }
 
-pub fn show(developed: Developed, greeting: Str) {
-  claim before Picture.new(drawn) { drawn == greeting }
+pub fn show(developed: Developed, stop: Stop) {
+  claim before Picture.new(drawn) { drawn == stop.text() }
 
   has_color = terminal.palette(:output) is not :plain | :no_color
-  card = Picture(greeting)
+  card = Picture(stop.text())
   stages = developed.stages()
   bits = developed.layout.bits
   last = stages.last() else panic("every chip has cells")
-  finished = card.draw(0, has_color) + [summary(last, bits)]
+  finished = card.draw(0, has_color) + [riddle_caption(stop) else summary(last, bits)]
 
   // The cursor rests on the row below the picture.
   if can_redraw(finished.size + 1) {
     for stage in stages {
-      lines = card.draw(1000 * stage.wrong_bits / bits, has_color) + [progress(stage, bits)]
+      caption = riddle_caption(stop) else progress(stage, bits)
+      lines = card.draw(1000 * stage.wrong_bits / bits, has_color) + [caption]
       io.write_stdout("{lines.join("\n")}{clear_rest_of_row}\n")
       is_stopped = tasks.sleep(time_per_stage) is not :woke
       io.write_stdout(cursor_up(lines.size))
@@ -47,6 +49,11 @@ fn can_redraw(rows_needed: Size) -> Bool {
     and Terminal.size(:output) is :ok(columns, rows)
     and columns > picture.columns
     and rows >= rows_needed
+}
+
+fn riddle_caption(stop: Stop) -> Text? {
+  :riddle(gate) = stop else return none
+  "  Riddle {gate.number} of {gate.count}."
 }
 
 fn progress(stage: Stage, bits: Size) -> Text {

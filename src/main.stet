@@ -11,7 +11,7 @@ import ./hex_dump
 import ./layout
 import ./riddles { Riddle }
 import ./sender
-import ./trail
+import ./trail { Stop }
 
 // A new card never replaces a file, and a change to a card is saved whole or not at all.
 claim never uses files except [io.read, io.save_new, io.update]
@@ -51,13 +51,15 @@ data Use {
 }
 
 data Viewing {
-  plain: Bool,  // print just the greeting, byte for byte
+  plain: Bool,                 // print just the greeting or the riddle, byte for byte
+  answers: List<cli.AnyText>,  // answer the next riddle (give it once for each)
 }
 
 Options is cli.Cli { command as "COMMAND" }
 Order is cli.Cli { size as "--size KIB" }
 Letter is cli.Cli { size as "--size KIB", riddles as "--riddles FILE" }
 Use is cli.Cli { rewrites as "--rewrites N" }
+Viewing is cli.Cli { answers as "--answer TEXT" }
 
 // Something that the user gave us won't do.
 data Refused { message: Text }
@@ -215,31 +217,35 @@ fn dump(card: Path) {
   io.with_stdout(add => add(hex_dump.format(contents)))
 }
 
-fn develop(card: Path, is_plain: Bool) {
+// Returns how far the answers led.
+fn develop(card: Path, answers: [List<u8>], is_plain: Bool) -> Stop {
   claim never uses files except [files.read]
 
-  // Nothing is printed until a greeting has been developed, and --plain prints exactly that.
+  // The trail that's followed is the one that was developed, with the answers that were given.
+  claim before trail.follow(message, given) {
+    given == answers and any developer.develop returned developed { developed.message == message }
+  }
+
+  // Nothing is printed but where those answers led, and --plain prints exactly that.
   claim never uses Stdout except [io.with_stdout, darkroom.show]
-  claim before io.with_stdout(_) { developer.develop returned _ }
+  claim before io.with_stdout(_) { trail.follow returned _ }
   claim before darkroom.show(_, shown) {
-    any developer.develop returned developed {
-      developed.message is :greeting(text) and shown == text
-    }
+    any trail.follow returned reached { shown == reached }
   }
 
   claim if succeeds and is_plain {
-    any developer.develop returned developed {
-      developed.message is :greeting(text) and io.printed() == text
-    }
+    any trail.follow returned reached { io.printed() == reached.text() }
   }
 
   socket = power_on(Chip.from_file(io.read(card, max_file_bytes)))
   developed = with Flash = take socket { developer.develop() }
-  :greeting(greeting) = developed.message else fail developer.Unreadable {}
-  if is_plain { io.with_stdout(add => add(greeting)) } else { darkroom.show(developed, greeting) }
+  stop = trail.follow(developed.message, answers)
+  if is_plain { io.with_stdout(add => add(stop.text())) } else { darkroom.show(developed, stop) }
+  stop
 }
 
-fn run(command: Command) {
+// Returns the exit code.
+fn run(command: Command) -> u8 {
   match command {
     :write(card, greeting, letter) => {
       // A mistake in the riddles is reported before the sender has typed a greeting.
@@ -250,8 +256,13 @@ fn run(command: Command) {
     :dump(card) => dump(card.path())
     :use(card, how) => use(card.path(), how.rewrites)
     :erase(card) => erase(card.path())
-    :develop(card, viewing) => develop(card.path(), viewing.plain)
+    :develop(card, viewing) => {
+      answers = viewing.answers.map(answer => system.raw_name_bytes(answer.text()))
+      if develop(card.path(), answers, viewing.plain) is :riddle(_) { return 3 }
+    }
   }
+
+  0
 }
 
 // Each run has fresh noise, so another try can succeed where this one didn't.
@@ -260,16 +271,16 @@ const try_again: LogLine = "A faded card may still develop on another try."
 fn main() -> u8 {
   options = cli.read<Options>("wornflash") catch e { return cli.report(e) }
   run(options.command) catch e {
-    return match e {
-      developer.Unreadable(_) => io.report(
+    match e {
+      developer.Unreadable(_) | trail.Malformed(_) => io.report(
         1,
         "wornflash: the card is unreadable: it was never written, or has worn away. {try_again}",
       )
+      trail.WrongAnswer(wrong) =>
+        io.report(4, "wornflash: that isn't the answer to riddle {wrong.number}")
       chip.NotACard(_) => io.report(2, "wornflash: that isn't a card file, or it's damaged")
       Refused(refused) => io.report(2, "wornflash: {system.unquoted_line(refused.message)}")
       io.Error(reason) => io.report(2, "wornflash: {reason}")
     }
   }
-
-  0
 }

@@ -395,3 +395,102 @@ test "the greeting, the riddles and 64 bytes an answer have to fit" with scenari
     expect write_with(tight, "'Happy birthday, Rosa' --size 64").exit_code == 0
   })
 }
+
+fn wrong_answer(number: Int) -> CommandResult {
+  CommandResult { exit_code: 4, stderr: "wornflash: that isn't the answer to riddle {number}\n" }
+}
+
+test "the ticket's trail, from write to the greeting" with scenarios {
+  set_time_limit(120s)
+  first_riddle = above_greeting + [
+    "  │               What has keys,                       │",
+    "  │                 but opens no locks?                │",
+    below_greeting[0],
+    below_greeting[1],
+    "  Riddle 1 of 2.\n",
+  ]
+  with_tool(() => {
+    expect write_with(hunt_file, "'Happy birthday, Rosa!'") == CommandResult {
+      stdout: "Wore the greeting and 2 riddles into 4,194,304 cells. The chip reads as blank.\n",
+    }
+
+    expect run_command("develop card")
+      == CommandResult { exit_code: 3, stdout: first_riddle.join("\n") }
+    expect run_command("use card --rewrites 10000")
+      == CommandResult { stdout: "Rewrote every page 10,000 times.\n" }
+    expect run_command("develop card --plain --answer ' A  PIANO'")
+      == CommandResult { exit_code: 3, stdout: "Where did we meet?\n\n  (It had a red door.)" }
+    expect run_command("develop card --answer piano --answer 'Cafe Straße'") == wrong_answer(2)
+    answers = "--answer Piano --answer '\u{200e}CAFE\u{301}STRASSE' --answer 'left over'"
+    expect run_command("develop card --plain {answers}")
+      == CommandResult { stdout: "Happy birthday, Rosa!" }
+  })
+}
+
+fn with_riddle_card(scene: fn()) {
+  with_tool(() => {
+    file = "Keys?\nanswer: piano\nTwo less seven?\nanswer: -5\nanswer: --five\n"
+    expect write_with(file, "Hooray! --size 128").exit_code == 0
+    scene()
+  })
+}
+
+test "a solved card is drawn as a greeting is, and remembers no progress" with scenarios {
+  set_time_limit(120s)
+  solved = above_greeting + [
+    "  │                      Hooray!                       │",
+    below_greeting[0],
+    below_greeting[1],
+    "  1,048,576 cells timed, 0 of 4,096 bits mended.\n",
+  ]
+  with_riddle_card(() => {
+    expect run_command("erase card").exit_code == 0
+    before = read_file_bytes("card")
+    expect run_command("develop card --answer piano --answer {each("-5", "--five")}")
+      == CommandResult { stdout: solved.join("\n") }
+    expect read_file_bytes("card") == before
+    expect run_command("develop card --plain") == CommandResult { exit_code: 3, stdout: "Keys?" }
+  })
+}
+
+test "a wrong answer shows nothing, and a worn-out card is unreadable whatever the answers"
+    with scenarios {
+  set_time_limit(120s)
+  with_riddle_card(() => {
+    expect run_command("develop card --answer -5 --answer piano") == wrong_answer(1)
+    expect run_command("develop card --answer ''") == wrong_answer(1)
+    expect run_command("develop card --plain --answer piano --answer 5") == wrong_answer(2)
+    expect run_command("use card --rewrites 1000000").exit_code == 0
+    for answers in ["", "--answer organ", "--answer piano --answer -5"] {
+      expect run_command("develop card {answers}") == unreadable
+    }
+  })
+}
+
+test "a card with no riddles ignores answers" with scenarios {
+  with_written_card(() => {
+    expect run_command("develop card --plain --answer a --answer ''")
+      == CommandResult { stdout: "Hooray!" }
+  })
+}
+
+test "a forged trail with a right checksum is unreadable" with scenarios {
+  var socket = Socket(Chip(16, 1), 2)
+  with Rig = edit socket { sender.write(:trail([1, 0, 0xff]), 16) }
+  with_tool(() => {
+    scenarios.write_file("card", socket.chip.to_file())
+    expect run_command("develop card") == unreadable
+  })
+}
+
+test "a riddle can't command the terminal, though --plain gives it exactly" with scenarios {
+  riddle = "\u{200f}Why\u{1b}[2J\u{2028}not?"
+  with_tool(() => {
+    expect write_with("{riddle}\nanswer: x", "Hooray! --size 64").exit_code == 0
+    expect run_command("develop card").stdout.lines()[9..11] == [
+      "  │                      Why�[2J                       │",
+      "  │                      not?                          │",
+    ]
+    expect run_command("develop card --plain") == CommandResult { exit_code: 3, stdout: riddle }
+  })
+}
