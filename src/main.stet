@@ -2,6 +2,7 @@
 import cli
 import io
 import system
+import unix { Terminal }
 import ./chip { Chip, Socket, is_blank_card, max_file_bytes }
 import ./darkroom
 import ./developer
@@ -9,9 +10,10 @@ import ./everyday { Rewrites }
 import ./flash { Flash, Kib, Rig }
 import ./hex_dump
 import ./layout
+import ./quiz
 import ./riddles { Riddle }
 import ./sender
-import ./trail { Stop }
+import ./trail { Gate, Stop }
 
 // A new card never replaces a file, and a change to a card is saved whole or not at all.
 claim never uses files except [io.read, io.save_new, io.update]
@@ -21,10 +23,11 @@ claim never uses io.update except [update_card]
 claim before io.save_new(_, contents, _) { is_blank_card(contents) }
 
 // However much input there is, no more is read than the largest card needs, with some to spare.
-claim never uses Stdin except [io.read_stdin]
+claim never uses Stdin except [io.read_stdin, io.read_stdin_line]
 claim before io.read(_, max_bytes) { max_bytes <= 512 << 20 }
 claim before io.update(_, max_bytes, _, _) { max_bytes <= 512 << 20 }
 claim before io.read_stdin(max_bytes) { max_bytes <= 512 << 20 }
+claim before io.read_stdin_line(max_bytes) { max_bytes <= 512 << 20 }
 
 // A birthday card, hidden as wear on a flash chip that reads as blank.
 data Options { command: Command }
@@ -95,11 +98,9 @@ fn read_greeting(argument: Text?) -> Text {
   greeting
 }
 
-const max_riddles_bytes = 1 << 20
-
 fn read_riddles(file: Path?) -> List<Riddle> {
   path = file else return []
-  contents = io.read(path, max_riddles_bytes)
+  contents = io.read(path, riddles.max_file_bytes)
   text = contents.utf8() else fail Refused { message: "the riddles file isn't UTF-8" }
   riddles.parse(text) catch mistake { fail Refused { message: mistake.message() } }
 }
@@ -226,21 +227,43 @@ fn develop(card: Path, answers: [List<u8>], is_plain: Bool) -> Stop {
     given == answers and any developer.develop returned developed { developed.message == message }
   }
 
-  // Nothing is printed but where those answers led, and --plain prints exactly that.
-  claim never uses Stdout except [io.with_stdout, darkroom.show]
+  // Only what an answer has led to is shown, and --plain prints exactly that.
+  claim never uses Stdout except [io.with_stdout, darkroom.show, quiz.ask]
+  claim before quiz.ask(_) { darkroom.show returned _ }
   claim before io.with_stdout(_) { trail.follow returned _ }
   claim before darkroom.show(_, shown) {
-    any trail.follow returned reached { shown == reached }
+    (any trail.follow returned reached { shown == reached })
+      or any Gate.open returned some(reached) { shown == reached }
   }
 
   claim if succeeds and is_plain {
     any trail.follow returned reached { io.printed() == reached.text() }
   }
 
+  // Input is only read from someone at a terminal, and the chip is only timed once.
+  claim never uses Stdin except [io.read_stdin_line]
+  claim before io.read_stdin_line(_) {
+    not is_plain
+      and Terminal.is_terminal(:input) returned true
+      and Terminal.is_terminal(:output) returned true
+  }
+
+  claim developer.develop.calls.size <= 1
+
   socket = power_on(Chip.from_file(io.read(card, max_file_bytes)))
   developed = with Flash = take socket { developer.develop() }
-  stop = trail.follow(developed.message, answers)
-  if is_plain { io.with_stdout(add => add(stop.text())) } else { darkroom.show(developed, stop) }
+  var stop = trail.follow(developed.message, answers)
+  if is_plain {
+    io.with_stdout(add => add(stop.text()))
+    return stop
+  }
+
+  darkroom.show(developed, stop)
+  while stop is :riddle(gate) and quiz.can_ask() {
+    stop = quiz.ask(gate) else break
+    darkroom.show(developed, stop)
+  }
+
   stop
 }
 

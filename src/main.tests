@@ -1,5 +1,8 @@
 // These tests run the real main on a simulated machine, with the smallest chip.
-import server/scenarios { CommandResult, read_file, read_file_bytes, run_command }
+import server/scenarios {
+  CommandResult, HostProcess, becomes_true, read_file, read_file_bytes, run_command,
+}
+import sim
 
 fn with_tool(scene: fn()) {
   scenarios.run(main, autostart: false, files: [("letter", "Dear Rosa")], scene)
@@ -492,5 +495,80 @@ test "a riddle can't command the terminal, though --plain gives it exactly" with
       "  │                      not?                          │",
     ]
     expect run_command("develop card --plain") == CommandResult { exit_code: 3, stdout: riddle }
+  })
+}
+
+const prompt = "Your answer: "
+
+// Waits for the prompt, and returns what the terminal was sent after the first `seen` bytes.
+fn up_to_prompt(process: HostProcess, seen: Size = 0) -> Text {
+  expect becomes_true(10s, () => process.terminal_output()[seen..].ends_with(prompt))
+  process.terminal_output()[seen..].replace("\r\n", "\n")
+}
+
+// Types a line, and returns what's shown up to the next prompt.
+fn reply_to(process: HostProcess, typed: [u8]) -> Text {
+  seen = process.terminal_output().size
+  process.type_bytes(typed + "\r".bytes)
+  up_to_prompt(process, seen)
+}
+
+test "on a terminal, each riddle is asked until it's answered" with scenarios {
+  set_time_limit(120s)
+  with_riddle_card(() => {
+    process = scenarios.start_command("develop card", has_terminal: true)
+    first = up_to_prompt(process)
+    expect first.contains("░") and first.contains(" Keys? ") and not first.contains("cells")
+    expect first.ends_with("\n  Riddle 1 of 2.\n{prompt}")
+
+    expect reply_to(process, "-5") == "Not that. Try again.\n{prompt}"
+    expect reply_to(process, [0xe9]) == "Not that. Try again.\n{prompt}"
+    expect reply_to(process, "") == prompt
+    expect reply_to(process, " \u{200f}") == prompt
+
+    second = reply_to(process, " PIANO")
+    expect second.contains(" Two less seven? ") and second.ends_with("  Riddle 2 of 2.\n{prompt}")
+    expect not process.terminal_output().contains("Hooray!")
+
+    process.type_text("-5\r")
+    expect process.wait_for_exit(10s) == 0
+    expect process.terminal_output().contains(" Hooray! ")
+    expect process.terminal_output().trim_end().ends_with("0 of 4,096 bits mended.")
+  })
+}
+
+test "on a terminal, --answer skips a riddle, and the end of input exits with 3" with scenarios {
+  set_time_limit(120s)
+  sim.set_max_delay(0ms)  // The long line is read a byte at a time, which would take 2 ms each.
+  with_riddle_card(() => {
+    process = scenarios.start_command("develop card --answer piano", has_terminal: true)
+    shown = up_to_prompt(process)
+    expect shown.ends_with("  Riddle 2 of 2.\n{prompt}") and not shown.contains("Riddle 1")
+    expect reply_to(process, "5".repeat(2 << 20)) == "Not that. Try again.\n{prompt}"
+    process.close_input()
+    expect process.wait_for_exit(10s) == 3
+  })
+}
+
+test "nothing is asked in a pipeline, with --plain, or after a wrong --answer" with scenarios {
+  set_time_limit(120s)
+  with_riddle_card(() => {
+    for (process, code) in [
+      (
+        scenarios.start_command(
+          "develop card",
+          piped_input: "piano\n-5\n".bytes,
+          has_terminal: true,
+        ),
+        3,
+      ),
+      (scenarios.start_command("develop card", has_piped_output: true, has_terminal: true), 3),
+      (scenarios.start_command("develop card"), 3),
+      (scenarios.start_command("develop card --plain", has_terminal: true), 3),
+      (scenarios.start_command("develop card --answer organ", has_terminal: true), 4),
+    ] {
+      expect process.wait_for_exit(10s) == code
+      expect not process.stdout().contains(prompt)
+    }
   })
 }

@@ -2,6 +2,8 @@
 import unicode
 import ./matching
 
+pub const max_file_bytes = 1 << 20
+
 pub data Riddle { text: Text, answers: List<Text> }
 
 // Each number is that of a line.

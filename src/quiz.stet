@@ -1,0 +1,40 @@
+// Asks for a riddle's answer at the terminal.
+import io
+import unix { Terminal }
+import ./matching
+import ./riddles
+import ./trail { Gate, Stop }
+
+pub fn can_ask() -> Bool {
+  Terminal.is_terminal(:input) and Terminal.is_terminal(:output)
+}
+
+// Asks until an answer is right, and returns what's behind the riddle. Returns none if input ends.
+pub fn ask(gate: Gate) -> Stop? {
+  claim if succeeds and result is some(next) {
+    any Gate.open(opened, _) returned some(behind) { opened == gate and behind == next }
+  }
+
+  loop {
+    say("Your answer: ")
+
+    // No answer is longer than the file that it came from.
+    line = io.read_stdin_line(riddles.max_file_bytes) catch io.Error { reason: :too_large, .. } {
+      say(try_again)
+      continue
+    }
+
+    answer = line else {
+      say("\n")
+      return none
+    }
+
+    if answer.utf8() is some(text) and matching.is_empty(text) { continue }
+    if gate.open(answer) is some(next) { return next }
+    say(try_again)
+  }
+}
+
+const try_again = "Not that. Try again.\n"
+
+fn say(words: Str) { io.write_stdout(words) }
