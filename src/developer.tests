@@ -5,7 +5,9 @@ import ./chip { Chip, Socket }
 import ./everyday
 import ./first_edition
 import ./flash { Kib, Rig }
+import ./riddles { Riddle }
 import ./sender
+import ./trail
 
 fn written(greeting: Str, size: Kib, seed: u64) -> Socket {
   var socket = Socket(Chip(size, u32.wrap(seed)), seed)
@@ -160,6 +162,31 @@ test "a fading greeting is exact until it's unreadable, and never garbled" {
 
   // The range does cross the point at which the greeting is lost.
   expect readable >= 10 and unreadable >= 10
+}
+
+// This trail needs the last byte of its chip's room.
+test "a fading card never calls a right answer wrong, and outlasts 10,000 rewrites" {
+  set_time_limit(120s)
+  hunt = [Riddle { text: "What has many keys but no locks?", answers: ["piano"] }]
+  var readable = 0, unreadable = 0
+  for rewrites in 10_000..=70_000 by 2000 {
+    var socket = Socket(Chip(64, u32(rewrites)), u64(rewrites))
+    with Flash, Rig = edit socket {
+      sender.write(trail.hide(longest, hunt), 64)
+      everyday.use(128, u32(rewrites), ~u64(rewrites))
+      everyday.erase(128)
+      developed = develop() catch _ {
+        expect rewrites > 10_000
+        unreadable += 1
+        continue
+      }
+
+      expect trail.follow(developed.message, [copy "piano".bytes]) == :greeting(longest)
+      readable += 1
+    }
+  }
+
+  expect readable >= 5 and unreadable >= 5
 }
 
 test "the stages run from noise to the whole chip, where a faded card needs mending" {

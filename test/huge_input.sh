@@ -17,6 +17,7 @@ truncate -s 1T disk.img
 for command in develop dump use erase; do
   expect_refusal "\"disk.img\": it's too large" "$command" disk.img
 done
+expect_refusal "\"disk.img\": it's too large" write card Hooray --riddles disk.img
 rm disk.img
 
 # The writer only finishes if all that it wrote was read.
