@@ -1,3 +1,5 @@
+import codec
+
 const hunt: List<Riddle> = [
   Riddle { text: "What has keys?", answers: ["piano", "a piano"] },
   Riddle { text: "Where did we meet?", answers: ["café"] },
@@ -12,6 +14,20 @@ test "each answer brings the next riddle, and the last the greeting" {
     is :riddle(Gate { number: 2, count: 2, text: "Where did we meet?", .. })
   expect follow(message, given(["piano", "CAFE\u{301}"])) == :greeting("Hooray!")
   expect follow(message, given(["piano", "café", "left over"])) == :greeting("Hooray!")
+}
+
+// A separate program made this from the format's description. Cards like it will have been sent, so
+// never make it again to get this to pass.
+test "a trail in the first format still opens" {
+  hex = "0200050002004b6579733f60390f1a685c5c91f7bdbf28915af28907951a11dd9d7024cffcac743ba3e458b6"
+    + "edb93970640782d34de41937b9c3863f23fa5e14fd93d7c19c270c978b28280a3983e24d40d4bf9c977a19e8"
+    + "48c1d09f9bee562451aa77546f7d3bb97ab48af54f9722e8e05e9ca503ce1236d899d53001a0869f2109f88e"
+    + "10430f788f87a73ff5b271e4650bd2a17dd4a7ad55de36f075930fccd8e4f88e145e9c3534359c3e"
+  message = Message.trail(codec.from_hex(hex) else panic("that isn't hex"))
+  first = each("piano", "a piano")
+  expect follow(message, []).text() == "Keys?"
+  expect follow(message, given([first])).text() == "Where?"
+  expect follow(message, given([first, "Café Straße"])) == :greeting("Hooray!")
 }
 
 test "the first wrong answer is reported" {
