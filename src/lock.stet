@@ -40,14 +40,25 @@ fn masked(key: [u8], mask: [u8]) -> Key {
 // that share a key would give each other away, so a key is only used for one.
 pub fn cipher(key: Key, bytes: [u8]) -> List<u8> {
   claim result.size == bytes.size
+  claim every at in 0..bytes.size { result[at] == bytes[at] ^ pad_of(key, at / 32)[at % 32] }
 
   var output = copy bytes, pad = [u8(0); 32]
   for at in 0..output.size {
+    invariant at % 32 == 0 or pad == pad_of(key, at / 32)
+    invariant every i in 0..at { output[i] == bytes[i] ^ pad_of(key, i / 32)[i % 32] }
+    invariant every i in at..bytes.size { output[i] == bytes[i] }
+
     if at % 32 == 0 { pad = sha256.hmac_bytes(key, u64(at / 32).le_bytes()) }
     output[at] ^= pad[at % 32]
   }
 
   output
+}
+
+spec fn pad_of(key: Key, block: Size) -> [u8] { sha256.hmac_of(key, u64(block).le_bytes()) }
+
+pub proof fn cipher_undoes_itself(key: Key, bytes: [u8]) {
+  claim cipher(key, cipher(key, bytes)) == bytes
 }
 
 pub proof fn its_answer_opens_a_lock(normal_form: Str, key: Key, salt: Salt) {

@@ -118,6 +118,9 @@ fn too_long(length: Size, has_riddles: Bool, size: Kib) -> Refused {
 fn written_chip(greeting: Str, hunt: [Riddle], size: Kib) -> Chip {
   claim if succeeds { result.is_erased() }
 
+  // A greeting that has riddles is never worn into the chip as it is.
+  claim before sender.write(message, _) { hunt.is_empty() == (message is :greeting(_)) }
+
   needed = trail.room_needed(greeting, hunt)
   if needed > layout.room(size) { fail too_long(needed, not hunt.is_empty(), size) }
   message = trail.hide(greeting, hunt)
@@ -229,7 +232,10 @@ fn develop(card: Path, answers: [List<u8>], is_plain: Bool) -> Stop {
 
   // Only what an answer has led to is shown, and --plain prints exactly that.
   claim never uses Stdout except [io.with_stdout, darkroom.show, quiz.ask]
-  claim before quiz.ask(_) { darkroom.show returned _ }
+  claim before quiz.ask(asked) {
+    last darkroom.show(_, shown) returned _ and shown is :riddle(gate) and gate == asked
+  }
+
   claim before io.with_stdout(_) { trail.follow returned _ }
   claim before darkroom.show(_, shown) {
     (any trail.follow returned reached { shown == reached })

@@ -20,21 +20,41 @@ import ./riddles { Riddle }
 const answer_bytes = 64
 
 pub fn room_needed(greeting: Str, riddles: [Riddle]) -> Int {
+  claim result == greeting.size + charge_for(riddles)
+
   greeting.size + riddles.sum(riddle => riddle.text.size + answer_bytes * riddle.answers.size)
+}
+
+spec fn charge_for(riddles: [Riddle]) -> Int {
+  riddles.sum(riddle => riddle.text.size + 64 * riddle.answers.size)
 }
 
 // Returns what's to be worn into the chip.
 pub fn hide(greeting: Str, riddles: [Riddle]) -> Message uses Random.bytes {
+  require every riddle in riddles { riddle.answers.size > 0 }
   require room_needed(greeting, riddles) <= 65_535
+
+  claim result.bytes().size <= room_needed(greeting, riddles)
+  claim if riddles.is_empty() { result == :greeting(greeting) } else { result is :trail(_) }
 
   if riddles.is_empty() { return :greeting(greeting) }
   var stop = copy greeting.bytes
-  for riddle in reverse riddles { stop = locked_behind(riddle, stop) }
+  for at, riddle in reverse riddles {
+    invariant stop.size + 2 * (riddles.size - at) <= greeting.size + charge_for(riddles[at..])
+
+    stop = locked_behind(riddle, stop)
+  }
+
   :trail(concat([u16(riddles.size).le_bytes(), stop]))
 }
 
 // The key has to come straight from the system. The chip's serial number is in the card file.
 fn locked_behind(riddle: Riddle, next: [u8]) -> List<u8> {
+  claim result.size == 4 + riddle.text.size + lock.size * riddle.answers.size + next.size
+  claim before lock.cipher(key, _) {
+    any Random.bytes returned drawn { drawn == key }
+  }
+
   key = random_block()
   var stop = List<u8>()
   stop.put_le16(u16(riddle.text.size))
