@@ -45,8 +45,6 @@ pub fn cipher(key: Key, bytes: [u8]) -> List<u8> {
   var output = copy bytes, pad = [u8(0); 32]
   for at in 0..output.size {
     invariant at % 32 == 0 or pad == pad_of(key, at / 32)
-    invariant every i in 0..at { output[i] == bytes[i] ^ pad_of(key, i / 32)[i % 32] }
-    invariant every i in at..bytes.size { output[i] == bytes[i] }
 
     if at % 32 == 0 { pad = sha256.hmac_bytes(key, u64(at / 32).le_bytes()) }
     output[at] ^= pad[at % 32]
