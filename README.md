@@ -30,11 +30,40 @@ block, so a drawing keeps its shape if its lines fit in 46 columns, and the dire
 text are left out. `develop --plain` prints just the greeting, byte for byte, and
 `wornflash blank decoy.card` makes a card with nothing on it.
 
-The exit code is 1 for an unreadable card, and 2 for a bad argument or file. A faded card may still
-develop on another try.
+The exit code is 1 for an unreadable card, 2 for a bad argument or file, 3 if a riddle is still to be
+answered, and 4 for a wrong answer. A faded card may still develop on another try.
 
 The usual chip is 512 KiB, or 4,194,304 cells, and holds 1,013 bytes of greeting. `--size` picks
 another power of two, from 16 KiB (21 bytes) to 16,384 KiB (32,757 bytes).
+
+## Riddles
+`write --riddles FILE` hides the greeting behind a trail of riddles. Each answer develops the next
+riddle, and the last the greeting. The file is UTF-8, of at most 1 MiB, and each riddle in it is
+followed by the answers that it accepts:
+
+    What has keys, but opens no locks?
+    answer: piano
+    answer: a piano
+
+    Where did we meet?
+    answer: café
+
+On a terminal, `develop` draws each riddle and asks for its answer, until the greeting comes or the
+input ends. Elsewhere, or with `--plain`, it asks nothing. The card remembers no progress, so give
+the answers that you have so far, in order:
+
+    wornflash write hunt.card "Happy birthday, Rosa!" --riddles hunt.txt
+    wornflash develop hunt.card --answer piano                  # riddle 2, and exit code 3
+    wornflash develop hunt.card --answer piano --answer CAFÉ    # the greeting
+
+Answers match if they differ only in case, white space, direction marks or how an accent is encoded.
+Accents and punctuation count. The riddles' text, and 64 bytes for each answer, share the chip's room
+with the greeting. A version of wornflash from before there were riddles finds such a card unreadable.
+
+**Easy answers can be guessed.** Short of guessing, nobody can learn an answer or read what's behind
+an unanswered riddle, even from the wear counts in the card file. But nothing limits the guesses, and
+a program can try every word in a dictionary in a second. The number of riddles shows, and so do the
+number of answers to the riddle at hand and the length of what's behind it.
 
 ## How it works
 - **Wear** (src/cell.stet, src/chip.stet). New cells differ in speed by about 8%, and every pulse
@@ -44,10 +73,15 @@ another power of two, from 16 KiB (21 bytes) to 16,384 KiB (32,757 bytes).
   cell of each pair is worn.
 - **Developing** (src/stopwatch.stet, src/developer.stet). Each page is programmed in steps of 4 µs,
   and read after each. The pairs vote, a Viterbi decoder weighs the votes, and the checksum decides.
+- **Riddles** (src/trail.stet, src/lock.stet). All that follows a riddle is enciphered with a random
+  key, which each accepted answer unlocks. The locks and the cipher are made from HMAC-SHA-256, and no
+  cryptographer has reviewed them. The checksum covers the whole trail, so a fading card loses all of
+  it or none.
 
 As measured on the usual chip, the longest greeting survives 30,000 rewrites and is gone by 40,000,
 and a few words survive 80,000 and are gone by 100,000. Writing takes 0.1 s and developing 0.3 s,
-and the card is 13 MB. The largest chip takes 2 s and 8 s, and up to 1.2 GB of memory.
+and the card is 13 MB. The largest chip takes 2 s and 8 s, and up to 1.2 GB of memory. There each
+riddle takes another second to draw.
 
 ## What's proved
 The proofs say what a command does if it succeeds. That it does succeed, and doesn't panic or refuse
@@ -63,12 +97,19 @@ a good card, is only tested. They rely on the claims of Stet's own libraries.
   and erasing it that many times would, for any count, data and starting state. Simulated use gives
   each page exactly the number of rewrites that it's passed.
 - **The card file** gives back the chip that was saved in it.
-- **Coding.** A greeting comes back exactly from an undamaged frame, and the decoder returns the
-  frame that was encoded if every vote leans the right way. Mending wrong votes is only tested.
-- **Nothing garbled.** The developer only returns a greeting whose frame has the right checksum.
-  That's checked on every call. (Noise should pass it about once in 2^64 tries, which is an
-  estimate.) `develop` prints nothing on standard output until it has such a greeting. `--plain`
-  prints exactly that, and the picture is given exactly that. Drawing it is only tested.
+- **Coding.** A greeting or a trail comes back exactly from an undamaged frame, and the decoder returns
+  the frame that was encoded if every vote leans the right way. Mending wrong votes is only tested.
+- **Nothing garbled.** The developer only returns a greeting or a trail whose frame has the right
+  checksum. That's checked on every call. (Noise should pass it about once in 2^63 tries, which is an
+  estimate.) `develop` prints nothing on standard output until it has one. If it's a greeting,
+  `--plain` prints exactly that, and the picture is given exactly that. Drawing it is only tested.
+- **Riddles.** A greeting that has riddles is written as a trail, which takes no more room than was
+  counted for it. Each riddle's key is random bytes from the system. A lock gives its key back to the
+  answer that it was made for, and deciphering undoes enciphering. A trail's frame never has the
+  checksum that older versions look for. That these parts add up to a trail which opens to its
+  answers, and to no others, is only tested.
+- **Asking.** `develop` only reads standard input if that and standard output are terminals and
+  there's no `--plain`. It only asks for the riddle that it last drew, and times the chip just once.
 - **Saving.** A command that changes a card only replaces a file that it has read as a card. `write`,
   `blank`, `use` and `erase` only succeed if their save did.
 - **Huge input.** Every read of a file or of standard input has a limit, of at most 512 MiB.
@@ -86,12 +127,20 @@ are only saved by its all-or-nothing calls.
 - That cards which have already been sent still develop, and that a greeting still wears the same
   cells. Two real cards are kept in test/sent, and src/first_edition.tests is a model of their format.
 - That unwritten and hopelessly worn cards are unreadable, and fading ones never garbled.
+- That a riddles file is read as it was written, that answers match as they should, and that at
+  every riddle of a generated trail just its own answers open it. A wrong answer should open a lock
+  about once in 2^128 tries, which is an estimate.
+- That a trail gives nothing away: the bytes after an unanswered riddle look random, and a later
+  answer is no way around it. Tests can only find a plain leak, so the rest relies on HMAC-SHA-256.
+- That a fading card never calls a right answer wrong, that the longest trail of 503 riddles opens,
+  and that a trail in today's format still does. The older program was tried on riddles by hand.
+- What's said at the prompt, and the exit codes.
 - That each new chip has cells of its own, and each run fresh noise.
 - That the command line reaches the right code with the right values.
 - The error correction and the layout.
 - That the picture shows all of a greeting but its direction marks, with its spaces, as one centered
   block, and that a drawing keeps its shape.
-- That no greeting can command the terminal or break the frame, even while the picture is grainy.
+- That no greeting or riddle can command the terminal or break the frame, even while the picture is grainy.
   Every code point is tried between two letters, and longer greetings are generated.
 - That a new card overwrites nothing, and a crash or a second command leaves no card half saved and
   loses no wear.
