@@ -87,6 +87,10 @@ pub type Gate {
 }
 
 pub fn Stop.text(self) -> Str {
+  // The claims about what's printed rest on this.
+  claim if self is :greeting(text) { result == text }
+  claim if self is :riddle(gate) { result == gate.text }
+
   match self {
     :riddle(gate) => gate.text
     :greeting(text) => text
