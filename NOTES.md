@@ -14,12 +14,14 @@ None.
 6. No command overwrites another file with a new card, or leaves me with half of one.
 7. A chip of a few million cells is written and developed in seconds, at a few bytes a cell.
 8. A drawing that's laid out with spaces keeps its shape, so long as its lines fit.
-9. No greeting or riddle can command the terminal, or break the card's frame.
+9. No greeting, riddle or hint can command the terminal, or break the card's frame.
 10. Short of guessing, nobody can learn an answer, or read anything behind an unanswered riddle, even
     from the wear counts in the card file. Lengths may show.
 11. An accepted answer always opens its riddle, and no other does. A fading card never calls a right
     answer wrong.
 12. A program from before there were riddles finds a card with riddles unreadable.
+13. A hint is only shown after a wrong answer to its own riddle.
+14. A hint never changes which answers open a riddle.
 
 ## Other rules
 - A modest amount of ordinary use is 10,000 rewrites of every page.
@@ -47,8 +49,8 @@ None.
 - The picture shows a tab as a space and any other control character as U+FFFD. It leaves out a byte
   order mark at the start. It's animated only if it fits on the terminal, and has no color under
   NO_COLOR.
-- The card file holds each cell's wear count, so anyone who has it can read a first riddle, or a
-  greeting that has no riddles.
+- The card file holds each cell's wear count, so anyone who has it can read a first riddle and its
+  hint, or a greeting that has no riddles.
 - The card file has no checksum of its own. Damage among its cells counts as wear.
 
 ### Riddles
@@ -65,3 +67,13 @@ None.
 - At the prompt, an answer is empty if it's empty for matching. One that isn't UTF-8, or is over
   1 MiB, is wrong.
 - On a terminal, each riddle rises out of the grain as a greeting does, with its number below it.
+
+### Hints
+- A hint is shown as it was written, tabs included, except where rule 9 forbids it. As in the picture,
+  direction marks are left out and other control characters are shown as U+FFFD. U+2028 and U+2029 are
+  shown as spaces, so that it stays one line. That goes for `--plain` too.
+- The bytes that count toward the room are the hint's own, without the label or the white space at its
+  ends. Direction marks aren't white space, so they count.
+- Line numbers count hint lines. A mistake in a hint is reported ahead of its riddle's missing answer.
+- A program from before there were hints finds a card with any hint unreadable, from its first riddle
+  on. It can still read a new card whose riddles have no hints.
