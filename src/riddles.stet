@@ -1,13 +1,21 @@
-// Reads a riddles file, in which each riddle's lines are followed by its `answer:` lines.
+// Reads a riddles file, in which each riddle's lines are followed by its `answer:` lines. Its
+// `hint:` line may come anywhere after its first.
 import unicode
 import ./matching
 
 pub const max_file_bytes = 1 << 20
 
-pub data Riddle { text: Text, answers: List<Text> }
+pub data Riddle { text: Text, answers: List<Text>, hint: Text? = none }
 
 // Each number is that of a line.
-pub type Mistake = no_riddle | unanswered(Size) | stray_answer(Size) | empty_answer(Size)
+pub type Mistake =
+  | no_riddle
+  | unanswered(Size)
+  | stray_answer(Size)
+  | empty_answer(Size)
+  | stray_hint(Size)
+  | second_hint(Size)
+  | empty_hint(Size)
 
 pub fn Mistake.message(self) -> Text {
   match self {
@@ -15,6 +23,9 @@ pub fn Mistake.message(self) -> Text {
     :unanswered(line) => "the riddle on line {line} has no answer"
     :stray_answer(line) => "the answer on line {line} has no riddle"
     :empty_answer(line) => "the answer on line {line} is empty"
+    :stray_hint(line) => "the hint on line {line} has no riddle"
+    :second_hint(line) => "the hint on line {line} is its riddle's second"
+    :empty_hint(line) => "the hint on line {line} is empty"
   }
 }
 
@@ -24,35 +35,53 @@ pub fn parse(file: Str) -> List<Riddle> fails Mistake {
     result.size > 0 and every riddle in result { riddle.answers.size > 0 }
   }
 
-  lines = file.lines()
   var riddles = List<Riddle>()
 
-  // Where the text is of a riddle that has had no answer yet.
-  var start: Size? = none, end: Size = 0
-  for at, line in lines {
-    if answer_in(line) is some(answer) {
+  // The lines of a riddle that has had no answer yet, the number of the first, and its hint.
+  var lines = List<Str>(), start: Size = 0, hint: Text? = none
+  for at, line in file.lines() {
+    if after_label("hint:", line) is some(written) {
+      if not lines.is_empty() {
+        set_hint(edit hint, written, at + 1)
+      } else {
+        if riddles.is_empty() { fail Mistake.stray_hint(at + 1) }
+        set_hint(edit riddles[riddles.size - 1].hint, written, at + 1)
+      }
+    } else if after_label("answer:", line) is some(answer) {
       if matching.is_empty(answer) { fail Mistake.empty_answer(at + 1) }
-      if start.take() is some(first) {
-        riddles.push(Riddle { text: lines[first..end].join("\n"), answers: [answer] })
+      if lines.find_last_where(each => not matching.is_empty(each)) is some(last) {
+        riddles.push(Riddle {
+          text: lines[..last + 1].join("\n"),
+          answers: [answer],
+          hint: hint.take(),
+        })
+
+        lines.clear()
       } else {
         if riddles.is_empty() { fail Mistake.stray_answer(at + 1) }
         riddles[riddles.size - 1].answers.push(answer)
       }
+    } else if not lines.is_empty() {
+      lines.push(line)
     } else if not matching.is_empty(line) {
-      start = start else at
-      end = at + 1
+      lines.push(line)
+      start = at + 1
     }
   }
 
-  if start is some(first) { fail Mistake.unanswered(first + 1) }
+  if not lines.is_empty() { fail Mistake.unanswered(start) }
   if riddles.is_empty() { fail Mistake.no_riddle }
   riddles
 }
 
-const label = "answer:"
+fn set_hint(edit hint: Text?, written: Str, line: Size) fails Mistake {
+  if hint is not none { fail Mistake.second_hint(line) }
+  if matching.is_empty(written) { fail Mistake.empty_hint(line) }
+  hint = unicode.trim(written)
+}
 
-// An indent may have direction marks, or an answer that was pasted would be shown as a riddle.
-fn answer_in(line: Str) -> Str? {
+// An indent may have direction marks, or a pasted answer or hint would be shown as a riddle.
+fn after_label(label: Str, line: Str) -> Str? {
   (_, rest) = unicode.split_prefix_where(line, c => matching.is_ignored(c))
   start = rest.first_bytes(label.size)
   if start.equals_no_case_ascii(label) { rest[start.size..] } else { none }

@@ -60,3 +60,62 @@ test "any riddles are read back as they were written" (
 
   expect parse(file.join(if has_cr { "\r\n" } else { "\n" })) == expected
 }
+
+test "a hint's label may be in any case, after any indent, and its ends are trimmed" {
+  line = each("", "  ", "\t", "\u{a0}\u{3000}", "\u{200f}") + each("hint:", "HINT:", "hInT:")
+  expect parse("Why?\r\n{line} \u{a0}It's:  so\t\u{3000}\r\nanswer:x")
+    == [Riddle { text: "Why?", answers: ["x"], hint: "It's:  so" }]
+}
+
+test "a line that only looks like a hint is part of the riddle" {
+  line = each("hint", "hint : x", "hints: x", "A hint: x")
+  expect parse("Why?\n{line}\nanswer:y") == [Riddle { text: "Why?\n{line}", answers: ["y"] }]
+}
+
+test "only a line's first label counts" {
+  expect parse("Why?\nhint:answer:x\nanswer:hint:y")
+    == [Riddle { text: "Why?", answers: ["hint:y"], hint: "answer:x" }]
+}
+
+test "a mistake in a hint is reported with its line" {
+  expect parse("\u{feff}hint: a\nWhy?\nanswer: x") fails :stray_hint(1)
+  expect parse("\n \nhint: a") fails :stray_hint(3)
+  expect parse("Why?\nhint: a\nhint: a\nanswer: x") fails :second_hint(3)
+  expect parse("Why?\nhint: a\nanswer: x\n\nhint: b\nHow?\nanswer: y") fails :second_hint(5)
+  expect parse("Why?\nanswer: x\nhint: a\nhint: b") fails :second_hint(4)
+
+  empty = "hint:" + each("", " \u{200f}\u{a0}")
+  expect parse("Why?\n{empty}") fails :empty_hint(2)
+  expect parse("Why?\nanswer: x\n{empty}") fails :empty_hint(3)
+}
+
+test "a hint is no answer, and its line is counted" {
+  expect parse("Why?\nhint: a\nanswer: x\nHow?\nhint: b") fails :unanswered(4)
+}
+
+type Line = text | blank | answer
+
+test "a hint on any line goes to the riddle above it, and changes nothing else" (
+  kinds: List<Line>,
+) {
+  // Each line, and the position of the last riddle that has begun by then.
+  var lines: List<Text> = ["Why?"], owners: List<Int> = [0], owner = 0, is_answered = false
+  for at, kind in kinds.first_items(30) + [Line.answer, Line.blank] {
+    if kind is :text and is_answered { owner += 1 }
+    if kind is not :blank { is_answered = kind is :answer }
+    owners.push(owner)
+    lines.push(match kind {
+      :text => " Why {at}?"
+      :blank => " "
+      :answer => "answer: {at}"
+    })
+  }
+
+  for at, above in owners {
+    var expected = parse(lines.join("\n"))
+    expected[above].hint = "Think."
+    var hinted = copy lines
+    hinted.insert(at + 1, "hint: Think.")
+    expect parse(hinted.join("\n")) == expected
+  }
+}
