@@ -10,6 +10,15 @@
 //
 // The last stop is just the greeting. Each stop lies inside the one before, so knowing a later
 // answer is no way around an earlier riddle. Numbers have their low byte first.
+//
+// If any riddle has a hint, every riddle's stop has this in front:
+//
+//   2 bytes        ff ff
+//   2 bytes        the length of its hint, or 0 if it has none
+//   n bytes        its hint, in UTF-8
+//
+// A program from before there were hints takes ff ff for a length that no chip could hold. So it
+// finds the card unreadable at the first riddle, and not after some have been solved.
 import cursor
 import ./frame { Message }
 import ./lock
@@ -19,14 +28,22 @@ import ./riddles { Riddle }
 // The room that an answer is charged. It covers a lock, and the numbers above.
 const answer_bytes = 64
 
+const hint_mark: u16 = 0xffff
+
 pub fn room_needed(greeting: Str, riddles: [Riddle]) -> Int {
   claim result == greeting.size + charge_for(riddles)
 
-  greeting.size + riddles.sum(riddle => riddle.text.size + answer_bytes * riddle.answers.size)
+  greeting.size + riddles.sum(
+    riddle => riddle.text.size + (riddle.hint?.size else 0) + answer_bytes * riddle.answers.size
+  )
 }
 
 spec fn charge_for(riddles: [Riddle]) -> Int {
-  riddles.sum(riddle => riddle.text.size + 64 * riddle.answers.size)
+  riddles.sum(riddle => riddle.text.size + hint_size(riddle) + 64 * riddle.answers.size)
+}
+
+spec fn hint_size(riddle: Riddle) -> Int {
+  if riddle.hint is some(hint) { hint.size } else { 0 }
 }
 
 // Returns what's to be worn into the chip.
@@ -38,25 +55,38 @@ pub fn hide(greeting: Str, riddles: [Riddle]) -> Message uses Random.bytes {
   claim if riddles.is_empty() { result == :greeting(greeting) } else { result is :trail(_) }
 
   if riddles.is_empty() { return :greeting(greeting) }
+  has_hints = riddles.any(riddle => riddle.hint is not none)
   var stop = copy greeting.bytes
   for at, riddle in reverse riddles {
     invariant stop.size + 2 * (riddles.size - at) <= greeting.size + charge_for(riddles[at..])
 
-    stop = locked_behind(riddle, stop)
+    stop = locked_behind(riddle, stop, has_hints)
   }
 
   :trail(concat([u16(riddles.size).le_bytes(), stop]))
 }
 
 // The key has to come straight from the system. The chip's serial number is in the card file.
-fn locked_behind(riddle: Riddle, next: [u8]) -> List<u8> {
-  claim result.size == 4 + riddle.text.size + lock.size * riddle.answers.size + next.size
+fn locked_behind(riddle: Riddle, next: [u8], has_hints: Bool) -> List<u8> {
+  claim result.size
+    == 4
+      + riddle.text.size
+      + lock.size * riddle.answers.size
+      + next.size
+      + if has_hints { 4 + hint_size(riddle) } else { 0 }
   claim before lock.cipher(key, _) {
     any Random.bytes returned drawn { drawn == key }
   }
 
   key = random_block()
   var stop = List<u8>()
+  if has_hints {
+    hint = riddle.hint else ""
+    stop.put_le16(hint_mark)
+    stop.put_le16(u16(hint.size))
+    stop.extend(hint)
+  }
+
   stop.put_le16(u16(riddle.text.size))
   stop.put_le16(u16(riddle.answers.size))
   stop.extend(riddle.text)
@@ -82,6 +112,7 @@ pub type Gate {
   pub readonly number: Size,
   pub readonly count: Size,
   pub readonly text: Text,
+  pub readonly hint: Text?,
   locks: List<List<u8>>,
   behind: List<u8>,
 }
@@ -100,7 +131,7 @@ pub fn Stop.text(self) -> Str {
 // The bytes aren't a trail. Wear can't cause this, since the frame's checksum covers all of them.
 pub data Malformed {}
 
-pub data WrongAnswer { number: Size }
+pub data WrongAnswer { number: Size, hint: Text? }
 
 // Gives each riddle its answer, until the riddles or the answers run out.
 pub fn follow(message: Message, answers: [List<u8>]) -> Stop fails Malformed | WrongAnswer {
@@ -109,7 +140,7 @@ pub fn follow(message: Message, answers: [List<u8>]) -> Stop fails Malformed | W
   var stop = first_stop(message)
   for answer in answers {
     :riddle(gate) = stop else break
-    stop = gate.open(answer) else fail WrongAnswer { number: gate.number }
+    stop = gate.open(answer) else fail WrongAnswer { number: gate.number, hint: gate.hint }
   }
 
   stop
@@ -142,12 +173,21 @@ fn read_stop(bytes: [u8], number: Size, count: Size) -> Stop fails Malformed {
 
   var fields = cursor.new(bytes)
   {
+    hint = read_hint(edit fields)
     length = Int(fields.le16())
     answers = Int(fields.le16())
     text = fields.bytes(length).utf8() else fail Malformed {}
     locks = fields.bytes(answers * lock.size).chunks(lock.size).map(each => copy each)
-    Stop.riddle(Gate { number, count, text, locks, behind: fields.rest })
+    Stop.riddle(Gate { number, count, text, hint, locks, behind: fields.rest })
   } catch cursor.Error(_) {
     fail Malformed {}
   }
+}
+
+fn read_hint(edit fields: cursor.Cursor) -> Text? {
+  if fields.rest.le16(0) != hint_mark { return none }
+  _ = fields.le16()
+  length = Int(fields.le16())
+  if length == 0 { return none }
+  fields.bytes(length).utf8() else fail Malformed {}
 }

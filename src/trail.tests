@@ -30,16 +30,39 @@ test "a trail in the first format still opens" {
   expect follow(message, given([first, "Café Straße"])) == :greeting("Hooray!")
 }
 
+// This was made in the same way, and mustn't be made again either.
+test "a trail in the first format with hints still opens" {
+  hex = "0200ffff0000050001004b6579733f64e1724f85b60b5ab89fd7ecb37e0f60dd34fdc7be2945a3cd3e74b69f"
+    + "5e1613e01a3459ab20143b0c3d64d7b6a7b854ef1a0a8f6b0cc7fef4ab4f51d8eb43e6dac60397659f48d105"
+    + "79be4864d825c6f565735c60ce839bda3072c607a65a529d287cde2dbe49cde3dbce96dfd0544aa87986607c"
+    + "f981e7b493d80109a07af9"
+  message = Message.trail(codec.from_hex(hex) else panic("that isn't hex"))
+  expect follow(message, given(["park"])) fails WrongAnswer { number: 1, hint: none }
+  expect follow(message, given(["piano"])).text() == "Where?"
+  expect follow(message, given(["piano", "x"])) fails WrongAnswer { number: 2, hint: "Près d'ici" }
+  expect follow(message, given(["piano", "park"])) == :greeting("Hooray!")
+}
+
+const hinted_hunt: List<Riddle> = [hunt[0], Riddle { ..hunt[1], hint: "You spilled your coffee." }]
+
+test "a trail is in the first format, unless any of its riddles has a hint" {
+  expect hide("Hooray!", hunt).bytes()[..7] == [2, 0, 14, 0, 2, 0, 'W']
+  expect hide("Hooray!", hinted_hunt).bytes()[..7] == [2, 0, 0xff, 0xff, 0, 0, 14]
+}
+
 test "the first wrong answer is reported" {
   message = hide("Hooray!", hunt)
-  expect follow(message, given(["café", "piano"])) fails WrongAnswer { number: 1 }
-  expect follow(message, given(["", "café"])) fails WrongAnswer { number: 1 }
-  expect follow(message, given(["piano", "cafe", "café"])) fails WrongAnswer { number: 2 }
+  expect follow(message, given(["café", "piano"])) fails WrongAnswer { number: 1, hint: none }
+  expect follow(message, given(["", "café"])) fails WrongAnswer { number: 1, hint: none }
+  expect follow(message, given(["piano", "cafe", "café"])) fails WrongAnswer {
+    number: 2,
+    hint: none,
+  }
 }
 
 test "an answer that isn't UTF-8 is wrong, even if U+FFFD is right" {
   message = hide("Hooray!", [Riddle { text: "Why?", answers: ["caf\u{fffd}", "caf"] }])
-  expect follow(message, [['c', 'a', 'f', 0xe9]]) fails WrongAnswer { number: 1 }
+  expect follow(message, [['c', 'a', 'f', 0xe9]]) fails WrongAnswer { number: 1, hint: none }
 }
 
 test "a greeting with no riddles is left as it is, and ignores any answers" {
@@ -52,6 +75,10 @@ test "an answer takes 64 bytes of room, whatever its length" {
   expect room_needed("é", [Riddle { text: "é", answers: ["x".repeat(1000)] }]) == 68
 }
 
+test "a hint takes just its own bytes of room" {
+  expect room_needed("é", [Riddle { text: "é", answers: ["x"], hint: "é!" }]) == 71
+}
+
 // There are few words, so that riddles often share an answer. Each has two spellings that match.
 table Word | written: Str | typed: Str {
   piano    | "a piano"    | "APIANO"
@@ -61,7 +88,10 @@ table Word | written: Str | typed: Str {
   minus    | "-5"         | "- 5"
 }
 
-data Draft { text: Text, first: Word, others: List<Word> }
+data Draft { text: Text, first: Word, others: List<Word>, clue: Text? }
+
+// A hint is never empty.
+fn Draft.hint(self) -> Text? { @clue.map(clue => "Try {clue}") }
 
 fn Draft.words(self) -> List<Word> { [@first] + @others.first_items(5) }
 
@@ -73,6 +103,7 @@ test "at every riddle of any trail, just its own answers open it" (
   riddles = drafts.map(draft => Riddle {
     text: draft.text,
     answers: draft.words().map(word => copy word.written),
+    hint: draft.hint(),
   })
 
   if room_needed(greeting, riddles) > 32_757 { return }
@@ -83,6 +114,7 @@ test "at every riddle of any trail, just its own answers open it" (
   for at, draft in drafts {
     :riddle(gate) = copy stop else panic("the greeting came early")
     expect gate.number == at + 1 and gate.count == drafts.size and gate.text == draft.text
+    expect gate.hint == draft.hint()
     stop = gate.open(draft.first.written) else panic("the riddle didn't open")
     for word in Word.all {
       expect gate.open(word.typed) == if draft.words().has(word) { some(stop) } else { none }
@@ -98,8 +130,16 @@ test "bytes that aren't a trail are refused" {
   expect follow(:trail([1, 0, 1, 0, 0, 0, 0xff]), []) fails Malformed {}
 }
 
+test "a hint that's cut short or isn't UTF-8 is refused" {
+  var bytes: List<u8> = [1, 0, 0xff, 0xff, 1, 0, 'a', 1, 0, 0, 0, '?']
+  expect follow(:trail(bytes), []) is :riddle(Gate { text: "?", hint: "a", .. })
+  for end in 0..bytes.size { expect follow(:trail(bytes[..end]), []) fails Malformed {} }
+  bytes[6] = 0xff
+  expect follow(:trail(bytes), []) fails Malformed {}
+}
+
 test "a forged trail causes no panic" (at: u8, byte: u8) {
-  var bytes = copy hide("Hooray!", hunt).bytes()
+  var bytes = copy hide("Hooray!", each(hunt, hinted_hunt)).bytes()
   bytes[at % bytes.size] = byte
   _ = follow(:trail(bytes), given(["piano", "café"])) catch _ {}
 }
@@ -114,15 +154,17 @@ const monotone: List<Riddle> = [
 ]
 
 // Returns all that follows a riddle's text, in a new trail whose earlier riddles were answered.
-fn unanswered_part(answered: Size) -> List<u8> {
-  stop = follow(hide("a".repeat(100), monotone), given(List.filled(answered, "aaaaaaaa")))
+fn unanswered_part(answered: Size, hint: Text?) -> List<u8> {
+  riddles = monotone.map(riddle => Riddle { ..riddle, hint })
+  stop = follow(hide("a".repeat(100), riddles), given(List.filled(answered, "aaaaaaaa")))
   :riddle(gate) = stop else panic("the greeting came early")
   gate.locks.join([]) + gate.behind
 }
 
 test "every bit after an unanswered riddle is as likely to be 1 as 0" {
   answered = each(0..3)
-  parts = List.filled_by(400, _ => unanswered_part(answered))
+  hint: Text? = each(none, "a".repeat(16))
+  parts = List.filled_by(400, _ => unanswered_part(answered, hint))
   for bit in 0..8 * parts[0].size {
     expect 120 < parts.count(part => (part[bit / 8] >> (bit % 8)) & 1 == 1) < 280
   }
@@ -130,9 +172,10 @@ test "every bit after an unanswered riddle is as likely to be 1 as 0" {
 
 test "nothing after an unanswered riddle is repeated, in its own trail or in another" {
   answered = each(0..3)
+  hint: Text? = each(none, "a".repeat(16))
   var seen = Set<u64>()
   for _ in 0..20 {
-    part = unanswered_part(answered)
+    part = unanswered_part(answered, hint)
     for at in 0..=part.size - 8 { expect seen.add(part.load_le64(at)) }
   }
 }
