@@ -2,18 +2,19 @@
 import cli
 import io
 import system
-import unix { Terminal }
+import unix { Stderr, Terminal }
 import ./chip { Chip, Socket, is_blank_card, max_file_bytes }
 import ./darkroom
 import ./developer
 import ./everyday { Rewrites }
 import ./flash { Flash, Kib, Rig }
 import ./hex_dump
+import ./hints
 import ./layout
 import ./quiz
 import ./riddles { Riddle }
 import ./sender
-import ./trail { Gate, Stop }
+import ./trail { Gate, Stop, WrongAnswer }
 
 // A new card never replaces a file, and a change to a card is saved whole or not at all.
 claim never uses files except [io.read, io.save_new, io.update]
@@ -294,6 +295,15 @@ fn run(command: Command) -> u8 {
   0
 }
 
+// Returns the exit code.
+fn report_wrong(wrong: WrongAnswer) -> u8 {
+  Log.line("wornflash: that isn't the answer to riddle {wrong.number}")
+
+  // The log would escape a tab and cut a long hint short. If this fails, there's nowhere to say so.
+  _ = Stderr.write(hints.line(wrong.hint))
+  4
+}
+
 // Each run has fresh noise, so another try can succeed where this one didn't.
 const try_again: LogLine = "A faded card may still develop on another try."
 
@@ -305,8 +315,7 @@ fn main() -> u8 {
         1,
         "wornflash: the card is unreadable: it was never written, or has worn away. {try_again}",
       )
-      trail.WrongAnswer(wrong) =>
-        io.report(4, "wornflash: that isn't the answer to riddle {wrong.number}")
+      WrongAnswer(wrong) => report_wrong(wrong)
       chip.NotACard(_) => io.report(2, "wornflash: that isn't a card file, or it's damaged")
       Refused(refused) => io.report(2, "wornflash: {system.unquoted_line(refused.message)}")
       io.Error(reason) => io.report(2, "wornflash: {reason}")

@@ -399,8 +399,11 @@ test "the greeting, the riddles and 64 bytes an answer have to fit" with scenari
   })
 }
 
-fn wrong_answer(number: Int) -> CommandResult {
-  CommandResult { exit_code: 4, stderr: "wornflash: that isn't the answer to riddle {number}\n" }
+fn wrong_answer(number: Int, hint_line: Str = "") -> CommandResult {
+  CommandResult {
+    exit_code: 4,
+    stderr: "wornflash: that isn't the answer to riddle {number}\n{hint_line}",
+  }
 }
 
 test "the ticket's trail, from write to the greeting" with scenarios {
@@ -570,5 +573,65 @@ test "nothing is asked in a pipeline, with --plain, or after a wrong --answer" w
       expect process.wait_for_exit(10s) == code
       expect not process.stdout().contains(prompt)
     }
+  })
+}
+
+test "the ticket's hints, each after a wrong answer to its own riddle" with scenarios {
+  set_time_limit(120s)
+  file = "What has keys, but opens no locks?\nanswer: piano\nhint: It has eighty-eight of them.\n"
+    + "answer: a piano\n\nWhere did we meet?\r\n  HINT:  You spilled your coffee. \r\n"
+    + "(It had a red door.)\r\nanswer: café\r\n"
+  with_tool(() => {
+    expect write_with(file, "'Happy birthday, Rosa!'") == CommandResult {
+      stdout: "Wore the greeting and 2 riddles into 4,194,304 cells. The chip reads as blank.\n",
+    }
+
+    expect read_file_bytes("card") is some(contents) and not contents.contains("eighty-eight")
+    expect run_command("develop card --plain")
+      == CommandResult { exit_code: 3, stdout: "What has keys, but opens no locks?" }
+    expect run_command("develop card --answer organ")
+      == wrong_answer(1, "Hint: It has eighty-eight of them.\n")
+    expect run_command("develop card --plain --answer 'a piano'")
+      == CommandResult { exit_code: 3, stdout: "Where did we meet?\n(It had a red door.)" }
+    expect run_command("develop card --plain --answer piano --answer 'the park'")
+      == wrong_answer(2, "Hint: You spilled your coffee.\n")
+    expect run_command("develop card --plain --answer piano --answer café")
+      == CommandResult { stdout: "Happy birthday, Rosa!" }
+  })
+}
+
+test "a hint that won't do makes no card" with scenarios {
+  with_tool(() => {
+    expect write_with("\nhint: a\nWhy?\nanswer: x", "Hooray!")
+      == refusal("the hint on line 2 has no riddle")
+    twice = "What has keys?\nhint: It's heavy.\nanswer: piano\n\nhint: It's loud.\n"
+    expect write_with(twice, "Hooray!") == refusal("the hint on line 5 is its riddle's second")
+    expect write_with("Why?\nanswer: x\nhint: \u{200f}", "Hooray!")
+      == refusal("the hint on line 3 is empty")
+    expect read_file_bytes("card") is none
+  })
+}
+
+test "a hint has to fit, and one that just does survives use and an erase" with scenarios {
+  set_time_limit(120s)
+  snug = "What has keys?\nhint:  It's black & white. \nanswer: piano\n"
+  need = "the greeting and its riddles need"
+  with_tool(() => {
+    expect write_with(snug, "'Happy birthday, Rosa!' --size 64")
+      == refusal("{need} 118 bytes, but this chip holds 117; try --size 128")
+    expect read_file_bytes("card") is none
+    expect write_with(snug, "'Happy birthday, Rosa' --size 64").exit_code == 0
+    expect run_command("use card --rewrites 10000").exit_code == 0
+    expect run_command("erase card").exit_code == 0
+    expect run_command("develop card --answer ''") == wrong_answer(1, "Hint: It's black & white.\n")
+  })
+}
+
+test "a hint can't command the terminal, even with --plain" with scenarios {
+  with_tool(() => {
+    file = "Why?\nhint: \"a\\b\"\t\u{1b}[8m\r\u{202e}c\nanswer: x"
+    expect write_with(file, "Hooray! --size 64").exit_code == 0
+    expect run_command("develop card --answer y {each("", "--plain")}")
+      == wrong_answer(1, "Hint: \"a\\b\"\t�[8m�c\n")
   })
 }
