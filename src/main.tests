@@ -635,3 +635,32 @@ test "a hint can't command the terminal, even with --plain" with scenarios {
       == wrong_answer(1, "Hint: \"a\\b\"\t�[8m�c\n")
   })
 }
+
+test "on a terminal, each wrong answer brings its own riddle's hint" with scenarios {
+  set_time_limit(120s)
+  sim.set_max_delay(0ms)  // The long line is read a byte at a time, which would take 2 ms each.
+  file = "A?\nhint: First\u{1b}[2J\nanswer: a\nB?\nanswer: b\nC?\nanswer: c\nhint: Third\n"
+  wrong = "Not that. Try again.\n"
+  with_tool(() => {
+    expect write_with(file, "Hooray! --size 128").exit_code == 0
+    process = scenarios.start_command("develop card", has_terminal: true)
+    expect not up_to_prompt(process).contains("First")
+    expect reply_to(process, "") == prompt
+
+    first = "{wrong}Hint: First�[2J\n{prompt}"
+    expect reply_to(process, "c") == first
+    expect reply_to(process, [0xe9]) == first
+    expect reply_to(process, "a".repeat((1 << 20) + 1)) == first
+    expect reply_to(process, " \u{200f}") == prompt
+    expect not reply_to(process, "a").contains("First")
+
+    expect reply_to(process, "a") == "{wrong}{prompt}"
+    expect reply_to(process, "b").ends_with("  Riddle 3 of 3.\n{prompt}")
+    expect not process.terminal_output().contains("Third")
+    expect reply_to(process, "Third") == "{wrong}Hint: Third\n{prompt}"
+
+    process.type_text("c\r")
+    expect process.wait_for_exit(10s) == 0
+    expect process.terminal_output().count("Hint:") == 4
+  })
+}

@@ -1,6 +1,7 @@
 // Asks for a riddle's answer at the terminal.
 import io
 import unix { Terminal }
+import ./hints
 import ./matching
 import ./riddles
 import ./trail { Gate, Stop }
@@ -20,7 +21,7 @@ pub fn ask(gate: Gate) -> Stop? {
 
     // No answer is longer than the file that it came from.
     line = io.read_stdin_line(riddles.max_file_bytes) catch io.Error { reason: :too_large, .. } {
-      say(try_again)
+      say_wrong(gate)
       continue
     }
 
@@ -31,10 +32,10 @@ pub fn ask(gate: Gate) -> Stop? {
 
     if answer.utf8() is some(text) and matching.is_empty(text) { continue }
     if gate.open(answer) is some(next) { return next }
-    say(try_again)
+    say_wrong(gate)
   }
 }
 
-const try_again = "Not that. Try again.\n"
+fn say_wrong(gate: Gate) { say("Not that. Try again.\n{hints.line(gate.hint)}") }
 
 fn say(words: Str) { io.write_stdout(words) }
