@@ -30,6 +30,9 @@ claim before io.update(_, max_bytes, _, _) { max_bytes <= 512 << 20 }
 claim before io.read_stdin(max_bytes) { max_bytes <= 512 << 20 }
 claim before io.read_stdin_line(max_bytes) { max_bytes <= 512 << 20 }
 
+// A hint's line is only made in the two places that answer a wrong guess.
+claim never uses hints.line except [quiz.ask, report_wrong]
+
 // A birthday card, hidden as wear on a flash chip that reads as blank.
 data Options { command: Command }
 
@@ -297,6 +300,8 @@ fn run(command: Command) -> u8 {
 
 // Returns the exit code.
 fn report_wrong(wrong: WrongAnswer) -> u8 {
+  claim before hints.line(hint) { hint == wrong.hint }
+
   Log.line("wornflash: that isn't the answer to riddle {wrong.number}")
 
   // The log would escape a tab and cut a long hint short. If this fails, there's nowhere to say so.

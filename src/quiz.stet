@@ -16,6 +16,16 @@ pub fn ask(gate: Gate) -> Stop? {
     any Gate.open(opened, _) returned some(behind) { opened == gate and behind == next }
   }
 
+  // Only this riddle's hint is given, and only for a line that didn't open it or was too long to.
+  claim before hints.line(hint) {
+    hint == gate.hint
+      and if last io.read_stdin_line returned line {
+        last Gate.open(tried, answer) returned none and tried == gate and line == answer
+      } else {
+        io.read_stdin_line failed io.Error { reason: :too_large, .. }
+      }
+  }
+
   loop {
     say("Your answer: ")
 

@@ -137,6 +137,13 @@ pub data WrongAnswer { number: Size, hint: Text? }
 pub fn follow(message: Message, answers: [List<u8>]) -> Stop fails Malformed | WrongAnswer {
   claim if message is :greeting(text) { succeeds and result == :greeting(text) }
 
+  // The hint that comes with a wrong answer is that of the riddle which it didn't open.
+  claim if fails WrongAnswer(wrong) {
+    last Gate.open(gate, _) returned none
+      and wrong.number == gate.number
+      and wrong.hint == gate.hint
+  }
+
   var stop = first_stop(message)
   for answer in answers {
     :riddle(gate) = stop else break
@@ -156,6 +163,11 @@ pub fn Gate.open(self, answer: [u8]) -> Stop? fails Malformed {
   }
 
   none
+}
+
+pub proof fn opening_ignores_the_hint(gate: Gate, hint: Text?, answer: [u8]) {
+  claim (Gate { ..gate, hint }.open(answer) catch _ { none })
+    == (gate.open(answer) catch _ { none })
 }
 
 fn first_stop(message: Message) -> Stop fails Malformed {
