@@ -65,6 +65,24 @@ an unanswered riddle, even from the wear counts in the card file. But nothing li
 a program can try every word in a dictionary in a second. The number of riddles shows, and so do the
 number of answers to the riddle at hand and the length of what's behind it.
 
+### Hints
+A riddle may have one `hint:` line, anywhere after its first line, even among or after its answers:
+
+    What has keys, but opens no locks?
+    answer: piano
+    hint: It has eighty-eight of them.
+
+It comes out after each wrong answer to that riddle, on one line:
+
+    Your answer: organ
+    Not that. Try again.
+    Hint: It has eighty-eight of them.
+
+After a wrong `--answer`, that line follows the message on standard error. A hint's bytes count toward
+the chip's room. It's locked behind the earlier riddles as its own riddle is, but any guess brings it
+out, so it's no secret from someone who has come that far. A version of wornflash from before there
+were hints finds a card that has one unreadable.
+
 ## How it works
 - **Wear** (src/cell.stet, src/chip.stet). New cells differ in speed by about 8%, and every pulse
   and read is noisy. The sender's 5,000 cycles make a cell 5% faster, so one cell tells you little.
@@ -108,6 +126,11 @@ a good card, is only tested. They rely on the claims of Stet's own libraries.
   answer that it was made for, and deciphering undoes enciphering. A trail's frame never has the
   checksum that older versions look for. That these parts add up to a trail which opens to its
   answers, and to no others, is only tested.
+- **Hints.** Once a riddle has been read from the card, its hint makes no difference to which answers
+  open it, or to what's behind it. The hint that goes with a wrong `--answer` is that of the riddle
+  which didn't open. The prompt only gives the hint of the riddle that it's asking, and only when the
+  line just read didn't open it or was too long. That each hint stays with its riddle from the file to
+  the card and back, and gets into no other output, is only tested.
 - **Asking.** `develop` only reads standard input if that and standard output are terminals and
   there's no `--plain`. It only asks for the riddle that it last drew, and times the chip just once.
 - **Saving.** A command that changes a card only replaces a file that it has read as a card. `write`,
@@ -134,6 +157,8 @@ are only saved by its all-or-nothing calls.
   answer is no way around it. Tests can only find a plain leak, so the rest relies on HMAC-SHA-256.
 - That a fading card never calls a right answer wrong, that the longest trail of 503 riddles opens,
   and that a trail in today's format still does. The older program was tried on riddles by hand.
+- That a hint on any line of a riddles file changes no riddle's text or answers, and that it's shown
+  as it was written but can't command the terminal. The program from before hints was tried by hand.
 - What's said at the prompt, and the exit codes.
 - That each new chip has cells of its own, and each run fresh noise.
 - That the command line reaches the right code with the right values.
