@@ -129,8 +129,8 @@ a good card, is only tested. They rely on the claims of Stet's own libraries.
 - **Hints.** Once a riddle has been read from the card, its hint makes no difference to which answers
   open it, or to what's behind it. The hint that goes with a wrong `--answer` is that of the riddle
   which didn't open. The prompt only gives the hint of the riddle that it's asking, and only when the
-  line just read didn't open it or was too long. That each hint stays with its riddle from the file to
-  the card and back, and gets into no other output, is only tested.
+  line just read didn't open it, or after a line that was too long. That each hint stays with its
+  riddle from the file to the card and back, and gets into no other output, is only tested.
 - **Asking.** `develop` only reads standard input if that and standard output are terminals and
   there's no `--plain`. It only asks for the riddle that it last drew, and times the chip just once.
 - **Saving.** A command that changes a card only replaces a file that it has read as a card. `write`,
