@@ -37,3 +37,46 @@ The owner has decided all five, and NOTES.md has the rules.
   so a script that retries wears it twice. `write`, `blank` and `erase` also save before they print.
 - **The card file has no checksum of its own.** Damage among its cells counts as wear, so a badly
   damaged file is called unreadable and not damaged. None of those tried gave a wrong greeting.
+
+## 2027-01-06: review after riddles and hints
+**Tried,** with the built program: 400 generated riddles files against a separate model (hints on any
+line, CR LF, indents, mistakes and their line numbers, a chip that's just full or a byte over), and
+some 130,000 code points in hints and answers. The prompt on a pseudo-terminal and in tmux, with empty,
+invalid, 2 MiB and typed-ahead lines, Ctrl-D, Ctrl-C and a hang-up. A hinted card as it fades, links,
+pipes, cut files, four `use`s at once, and the longest hint and 511 answers on the largest chip. There
+was no panic, lost card or garbled text, and nothing took over 12 s. For lines that the program reads
+as `hint:` and `answer:`, no hint came early or with another riddle, or changed which answers open one.
+
+### Bugs, worst first
+Both are small, and neither is fixed yet.
+
+1. **Enter during the reveal leaves pieces of the grainy card on the screen.** On a terminal of 80 by
+   60, develop a card with two riddles, answer the first, and press Enter three times while the second
+   rises out of the grain. One clean card should be left, as when no key is pressed. Each Enter leaves
+   a stale row above it, here a second top edge and two rows of grain. An answer that's typed then is
+   wiped from the screen but still judged, so the prompt reads `Your answer: Not that. Try again.`
+2. **128 private-use characters in a hint are shown as U+FFFD.** Put any of U+10FE80 to U+10FEFF in a
+   hint, and give a wrong `--answer`. It should be shown as written, as other private-use characters
+   are, since NOTES.md only excepts controls, direction marks and separators. Few will ever meet this.
+
+### For the owner to decide
+`write` accepts each of these files without a warning, so the sender may only hear of it from the
+recipient.
+
+- **A label that's nearly right gives away its answer or hint.** `Hint : h`, with a space as in French,
+  is drawn as part of its riddle, before any guess. `Answer : b` after `answer: a` isn't accepted, and
+  is drawn at the top of the next riddle. A zero-width space before a label does the same, and so
+  does a byte order mark after the file's start. Such lines could be refused.
+- **U+2028 ends a line in the picture, but not in a riddles file.** Some editors paste it for a line
+  break. `Q<U+2028>hint: h` draws `hint: h` on its own row under the riddle. With
+  `answer: a<U+2028>hint: h`, `a` is wrong and there's no hint. It could end a line in the file too.
+- **An answer that looks right can be wrong, which may shut the card for good.** `piano` doesn't open
+  a pasted `piano<U+200B>`, `Rosa’s` doesn't open `Rosa's`, `❤` doesn't open `❤️` (with U+FE0F), and
+  `istanbul` doesn't open `İstanbul`. NOTES.md names most of these. Sent cards depend on today's
+  matching, but `write` could warn of an answer with an invisible character.
+- **A hint written just above a later riddle goes to the riddle before,** even after a blank line, as
+  the ticket says. A wrong guess at riddle 1 then gives the hint that was meant for riddle 2.
+- **A riddle with a hint but no answer joins the next one.** `Q`, `hint: h`, a blank line, `R` and
+  `answer: b` make one riddle of Q and R, with Q's hint. Only the count that `write` prints shows it.
+- **The first riddle's hint can be read from the card file with no guess,** as NOTES.md says. A dozen
+  lines of Python did it. Any wrong guess gives it anyway. The second hint and the greeting didn't show.
