@@ -103,7 +103,8 @@ riddle takes another second to draw.
 
 ## What's proved
 The proofs say what a command does if it succeeds. That it does succeed, and doesn't panic or refuse
-a good card, is only tested. They rely on the claims of Stet's own libraries.
+a good card, is only tested. So is the exit code that tells you whether it did. The proofs rely on the
+claims of Stet's own libraries.
 
 - **Blank cards.** The whole card that `write`, `blank` or `erase` saves is blank, and `dump` reads
   nothing but ff from such a file, whatever its wear and the noise. The proof stops at the bytes that
@@ -121,16 +122,17 @@ a good card, is only tested. They rely on the claims of Stet's own libraries.
   checksum. That's checked on every call. (Noise should pass it about once in 2^63 tries, which is an
   estimate.) `develop` prints nothing on standard output until it has one. If it's a greeting,
   `--plain` prints exactly that, and the picture is given exactly that. Drawing it is only tested.
-- **Riddles.** A greeting that has riddles is written as a trail, which takes no more room than was
-  counted for it. Each riddle's key is random bytes from the system. A lock gives its key back to the
-  answer that it was made for, and deciphering undoes enciphering. A trail's frame never has the
-  checksum that older versions look for. That these parts add up to a trail which opens to its
-  answers, and to no others, is only tested.
+- **Riddles.** A greeting and its riddles are written as one trail, which takes no more room than was
+  counted for it, and never has the checksum that older versions look for. The cipher's keys are random
+  bytes from the system, deciphering undoes enciphering, and a lock gives its key back to the answer
+  that it was made for. How these parts are put together is only tested. So it isn't proved that what's
+  behind a riddle is enciphered at all, or that a riddle opens to its own answers and no others.
 - **Hints.** Once a riddle has been read from the card, its hint makes no difference to which answers
-  open it, or to what's behind it. The hint that goes with a wrong `--answer` is that of the riddle
-  which didn't open. The prompt only gives the hint of the riddle that it's asking, and only when the
-  line just read didn't open it, or after a line that was too long. That each hint stays with its
-  riddle from the file to the card and back, and gets into no other output, is only tested.
+  open it, or to what's behind it. After a wrong `--answer`, the hint is that of the riddle which
+  didn't open. The prompt only gives the hint of the riddle that it's asking. Until a line is too long
+  to read, it only does so when the line just typed didn't open that riddle. The rest is only tested:
+  that a wrong answer does bring the hint, that a right answer or an empty line at the prompt doesn't,
+  and that each hint stays with its riddle from the file to the screen and shows nowhere else.
 - **Asking.** `develop` only reads standard input if that and standard output are terminals and
   there's no `--plain`. It only asks for the riddle that it last drew, and times the chip just once.
 - **Saving.** A command that changes a card only replaces a file that it has read as a card. `write`,
