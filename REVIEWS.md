@@ -80,3 +80,38 @@ recipient.
   `answer: b` make one riddle of Q and R, with Q's hint. Only the count that `write` prints shows it.
 - **The first riddle's hint can be read from the card file with no guess,** as NOTES.md says. A dozen
   lines of Python did it. Any wrong guess gives it anyway. The second hint and the greeting didn't show.
+
+## 2027-01-06: review of the command line, real terminals and forged cards
+**Tried,** with the built program: greetings and answers that look like options, odd file names, closed
+and non-blocking streams, a file size limit, and signals while a greeting is typed or a card is saved.
+The width of 23,000 code points in the picture, by the C library's count and not the program's own, and
+emoji, arrow keys, Ctrl-Z and resizing in tmux. Also 600 forged trails with a sound checksum, awkward
+riddles files of about 1 MiB, full cards of the largest size after 10,000 rewrites, 10,000 separate
+`use`s of one card, and cards passed to and from three older builds. There was no panic or half-saved
+card, and `--plain` always gave the bytes that `write` had read. The two bugs above weren't tried again.
+
+### Bugs
+There's one, which is small and isn't fixed yet.
+
+1. **A few visible signs, mostly Arabic, break the frame.** Write `a۝b`, with U+06DD, the end-of-verse
+   sign, and develop it. Its row should be 56 columns wide like the others, by rule 9. In tmux 3.3a
+   it's 57. A hundred of the signs should be wrapped, but make one row of 156 columns, and on a terminal
+   of 80 the reveal then leaves 16 extra top edges above the card. By glibc 2.36's widths, U+0600 to
+   U+0605, U+070F, U+0890, U+0891, U+08E2, U+110BD and U+110CD also push the side out by a column each.
+
+### For the owner to decide
+- **Everyday emoji bend the frame on some terminals.** Terminals disagree about their width. In tmux
+  3.3a, each `❤️` or `4️⃣` pulls the card's side in by a column, and each `👏🏽` pushes it out by two.
+  Thirteen `👏🏽` overflow a terminal of 80 columns, and the reveal leaves eight extra top edges. Making
+  the window narrower than the card during the reveal leaves pieces too. Rule 9 has no such exception.
+- **A long paragraph that's pasted into `write` at a terminal is cut without a warning.** Linux keeps
+  4,095 bytes of a line, as it does for `cat`. With `--size 4096`, a line of 5,003 bytes lost its last
+  908, and `write` succeeded. The usual chip refuses it, but advises that size. A file or a pipe is safe.
+- **A decoy can be told by its file's size.** `blank` makes a file of 8.4 MB, and `write` one of
+  12.6 MB, so `ls -l` shows which card has the greeting. After one default `use`, the decoy is as large.
+- **An arrow key at the prompt makes an answer wrong.** It's taken as `^[[D`, and doesn't move the
+  cursor. So someone who goes back to mend a typo is told `Not that.`, and gets the hint. Backspace works.
+- **An indented word is split, though it would fit on a row.** A signature of 40 spaces and
+  `Grandmother` is drawn as `Grandm` at the right, with `other` at the left of the next row.
+- **`write card --riddles /dev/stdin < hunt.txt` takes the riddles file as the greeting too,** and
+  succeeds. Through a pipe, the same slip is refused as an empty greeting.
