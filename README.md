@@ -150,7 +150,8 @@ are only saved by its all-or-nothing calls.
   the same columns. In a trial by hand, 2,000 of 2,000 full cards of the smallest size survived
   10,000 rewrites, and as many survived 20,000.
 - That cards which have already been sent still develop, and that a greeting still wears the same
-  cells. Two real cards are kept in test/sent, and src/first_edition.tests is a model of their format.
+  cells. Three real cards are kept in test/sent, one of them with a pasted riddle, and
+  src/first_edition.tests is a model of the first format.
 - That unwritten and hopelessly worn cards are unreadable, and fading ones never garbled.
 - That a riddles file is read as it was written, that answers match as they should, and that at
   every riddle of a generated trail just its own answers open it. A wrong answer should open a lock
