@@ -664,3 +664,11 @@ test "on a terminal, each wrong answer brings its own riddle's hint" with scenar
     expect process.terminal_output().count("Hint:") == 4
   })
 }
+
+test "an answer with an invisible character makes no card" with scenarios {
+  with_tool(() => {
+    expect write_with("What has keys?\nanswer: a piano\nanswer: piano\u{200b}\n", "Hooray!")
+      == refusal("the answer on line 3 has the invisible character U+200B")
+    expect read_file_bytes("card") is none
+  })
+}
