@@ -35,6 +35,13 @@ pub fn parse(file: Str) -> List<Riddle> fails Mistake {
     result.size > 0 and every riddle in result { riddle.answers.size > 0 }
   }
 
+  // No answer has an invisible character, which nobody would know to type.
+  claim if succeeds {
+    every riddle in result {
+      every answer in riddle.answers { is_all_visible(answer) }
+    }
+  }
+
   var riddles = List<Riddle>()
 
   // The lines of a riddle that has had no answer yet, the number of the first, and its hint.
@@ -72,6 +79,10 @@ pub fn parse(file: Str) -> List<Riddle> fails Mistake {
   if not lines.is_empty() { fail Mistake.unanswered(start) }
   if riddles.is_empty() { fail Mistake.no_riddle }
   riddles
+}
+
+spec fn is_all_visible(answer: Str) -> Bool {
+  every c in answer.char_list() { c is not '\u{ad}' | '\u{200b}' | '\u{2060}' | '\u{feff}' }
 }
 
 fn set_hint(edit hint: Text?, written: Str, line: Size) fails Mistake {

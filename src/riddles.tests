@@ -119,3 +119,49 @@ test "a hint on any line goes to the riddle above it, and changes nothing else" 
     expect parse(hinted.join("\n")) == expected
   }
 }
+
+table Invisible    | text: Str  | code: Str {
+  soft_hyphen      | "\u{ad}"   | "U+00AD"
+  zero_width_space | "\u{200b}" | "U+200B"
+  word_joiner      | "\u{2060}" | "U+2060"
+  byte_order_mark  | "\u{feff}" | "U+FEFF"
+}
+
+type Pasted = letter | space | direction_mark | invisible(Invisible)
+
+test "a pasted answer matches what its sender sees, or its first invisible character is named" (
+  pieces: List<Pasted>,
+) {
+  var pasted = "", seen = "", codes = List<Text>()
+  for piece in pieces {
+    match piece {
+      :letter => {
+        pasted.add("é")
+        seen.add("é")
+      }
+      :space => pasted.add("\u{a0}")
+      :direction_mark => pasted.add("\u{200f}")
+      :invisible(which) => {
+        pasted.add(which.text)
+        codes.push(which.code)
+      }
+    }
+  }
+
+  for above in ["Why?\n", "Why?\nanswer:x\n", "Why?\nanswer:x\n\nHow?\nhint:y\n"] {
+    line = above.count("\n") + 1
+    outcome = {
+      matching.normal_form(parse("{above}answer:{pasted}").last()?.answers.last() else "")
+    } catch mistake {
+      mistake.message()
+    }
+
+    if codes.first() is some(code) {
+      expect outcome == "the answer on line {line} has the invisible character {code}"
+    } else if seen.is_empty() {
+      expect outcome == "the answer on line {line} is empty"
+    } else {
+      expect outcome == matching.normal_form(seen)
+    }
+  }
+}
