@@ -22,6 +22,8 @@ None.
 12. A program from before there were riddles finds a card with riddles unreadable.
 13. A hint is only shown after a wrong answer to its own riddle.
 14. A hint never changes which answers open a riddle.
+15. A card that's already been sent opens to the same answers as before, and gives the same riddles,
+    hints and greeting.
 
 ## Other rules
 - A modest amount of ordinary use is 10,000 rewrites of every page.
@@ -61,6 +63,8 @@ None.
   a pasted mark can't make an answer part of a riddle. A byte order mark at the start is dropped.
 - Blank lines between two answers aren't a riddle, so both answers are for the riddle above.
 - Only a file's first mistake is reported. A riddle with no answer is reported at its first line.
+- An answer of nothing but invisible characters is reported for the first of them, and not as empty.
+  A hint of nothing else is accepted, and at the prompt such a line is judged like any other.
 - An answer that's given twice takes its 64 bytes twice.
 - The value of `--answer` may begin with a dash. One that's empty or isn't UTF-8 is a wrong answer.
 - A wrong `--answer` exits with 4 on a terminal too, and right ones skip their riddles there.

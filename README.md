@@ -57,8 +57,12 @@ the answers that you have so far, in order:
     wornflash develop hunt.card --answer piano --answer CAFÉ    # the greeting
 
 Answers match if they differ only in case, white space, direction marks or how an accent is encoded.
-Accents and punctuation count. The riddles' text, and 64 bytes for each answer, share the chip's room
-with the greeting. A version of wornflash from before there were riddles finds such a card unreadable.
+Accents and punctuation count. `write` refuses an answer that has one of the *invisible characters*,
+U+00AD, U+200B, U+2060 and U+FEFF, and names its line and the character. Other look-alikes still
+differ, such as `’` and `'`, or a heart with and without U+FE0F, so list both as answers.
+
+The riddles' text, and 64 bytes for each answer, share the chip's room with the greeting. A version
+of wornflash from before there were riddles finds such a card unreadable.
 
 **Easy answers can be guessed.** Short of guessing, nobody can learn an answer or read what's behind
 an unanswered riddle, even from the wear counts in the card file. But nothing limits the guesses, and
@@ -127,6 +131,8 @@ claims of Stet's own libraries.
   bytes from the system, deciphering undoes enciphering, and a lock gives its key back to the answer
   that it was made for. How these parts are put together is only tested. So it isn't proved that what's
   behind a riddle is enciphered at all, or that a riddle opens to its own answers and no others.
+- **The riddles file.** Every riddle that's read from it has an answer, and no answer has an invisible
+  character. That a good file is accepted, and what's said of a bad one, is only tested.
 - **Hints.** Once a riddle has been read from the card, its hint makes no difference to which answers
   open it, or to what's behind it. After a wrong `--answer`, the hint is that of the riddle which
   didn't open. The prompt only gives the hint of the riddle that it's asking. Until a line is too long

@@ -13,6 +13,7 @@ pub type Mistake =
   | unanswered(Size)
   | stray_answer(Size)
   | empty_answer(Size)
+  | invisible_in_answer(Size, Char)
   | stray_hint(Size)
   | second_hint(Size)
   | empty_hint(Size)
@@ -23,6 +24,8 @@ pub fn Mistake.message(self) -> Text {
     :unanswered(line) => "the riddle on line {line} has no answer"
     :stray_answer(line) => "the answer on line {line} has no riddle"
     :empty_answer(line) => "the answer on line {line} is empty"
+    :invisible_in_answer(line, c) =>
+      "the answer on line {line} has the invisible character U+{Int(c).hex(4).upper_ascii()}"
     :stray_hint(line) => "the hint on line {line} has no riddle"
     :second_hint(line) => "the hint on line {line} is its riddle's second"
     :empty_hint(line) => "the hint on line {line} is empty"
@@ -47,6 +50,10 @@ pub fn parse(file: Str) -> List<Riddle> fails Mistake {
   // The lines of a riddle that has had no answer yet, the number of the first, and its hint.
   var lines = List<Str>(), start: Size = 0, hint: Text? = none
   for at, line in file.lines() {
+    invariant every riddle in riddles {
+      every answer in riddle.answers { is_all_visible(answer) }
+    }
+
     if after_label("hint:", line) is some(written) {
       if not lines.is_empty() {
         set_hint(edit hint, written, at + 1)
@@ -56,6 +63,7 @@ pub fn parse(file: Str) -> List<Riddle> fails Mistake {
       }
     } else if after_label("answer:", line) is some(answer) {
       if matching.is_empty(answer) { fail Mistake.empty_answer(at + 1) }
+      if first_invisible(answer) is some(c) { fail Mistake.invisible_in_answer(at + 1, c) }
       if lines.find_last_where(each => not matching.is_empty(each)) is some(last) {
         riddles.push(Riddle {
           text: lines[..last + 1].join("\n"),
@@ -83,6 +91,14 @@ pub fn parse(file: Str) -> List<Riddle> fails Mistake {
 
 spec fn is_all_visible(answer: Str) -> Bool {
   every c in answer.char_list() { c is not '\u{ad}' | '\u{200b}' | '\u{2060}' | '\u{feff}' }
+}
+
+fn is_invisible(c: Char) -> Bool { c is '\u{ad}' | '\u{200b}' | '\u{2060}' | '\u{feff}' }
+
+fn first_invisible(answer: Str) -> Char? {
+  claim (result is none) == is_all_visible(answer)
+
+  answer.char_list().first_where(c => is_invisible(c))
 }
 
 fn set_hint(edit hint: Text?, written: Str, line: Size) fails Mistake {

@@ -40,6 +40,12 @@ data Draft { lines: (Text, List<Text>), answers: (Text, List<Text>), gap: u8, in
 
 fn one_line(text: Str) -> Text { text.replace("\n", "").replace("\r", "") }
 
+fn visible(text: Str) -> Text {
+  var kept = copy text
+  for each in Invisible.all { kept = kept.replace(each.text, "") }
+  kept
+}
+
 test "any riddles are read back as they were written" (
   first: Draft,
   more: List<Draft>,
@@ -48,7 +54,7 @@ test "any riddles are read back as they were written" (
   var file = List<Text>(), expected = List<Riddle>()
   for draft in [first] + more {
     lines = ([draft.lines.0] + draft.lines.1).map(text => "Why {one_line(text)}")
-    answers = ([draft.answers.0] + draft.answers.1).map(text => "{one_line(text)} so")
+    answers = ([draft.answers.0] + draft.answers.1).map(text => "{visible(one_line(text))} so")
     gap = List.filled(draft.gap % 3, " ".repeat(draft.indent % 2))
     file += gap + lines + gap
     for answer in answers {
@@ -164,4 +170,11 @@ test "a pasted answer matches what its sender sees, or its first invisible chara
       expect outcome == matching.normal_form(seen)
     }
   }
+}
+
+test "a riddle and a hint may have invisible characters" {
+  unseen = each(Invisible.all).text
+  hint = each("", "So") + unseen
+  expect parse("Wh{unseen}y?\nhint:{hint}\nanswer:x")
+    == [Riddle { text: "Wh{unseen}y?", answers: ["x"], hint }]
 }
