@@ -178,3 +178,9 @@ test "a riddle and a hint may have invisible characters" {
   expect parse("Wh{unseen}y?\nhint:{hint}\nanswer:x")
     == [Riddle { text: "Wh{unseen}y?", answers: ["x"], hint }]
 }
+
+test "a pasted line break ends an answer, or a riddle's line" {
+  expect parse("Q\nanswer: piano\u{2028}hint: It is heavy.")
+    == [Riddle { text: "Q", answers: [" piano"], hint: "It is heavy." }]
+  expect parse("Q\u{2028}hint: h\nanswer:x") == [Riddle { text: "Q", answers: ["x"], hint: "h" }]
+}
