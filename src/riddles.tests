@@ -184,3 +184,36 @@ test "a pasted line break ends an answer, or a riddle's line" {
     == [Riddle { text: "Q", answers: [" piano"], hint: "It is heavy." }]
   expect parse("Q\u{2028}hint: h\nanswer:x") == [Riddle { text: "Q", answers: ["x"], hint: "h" }]
 }
+
+table Ending          | text: Str {
+  line_feed           | "\n"
+  line_separator      | "\u{2028}"
+  paragraph_separator | "\u{2029}"
+}
+
+table Sample   | text: Str {
+  riddle       | " Why? "
+  answer       | "answer: x"
+  hint         | "hint: y"
+  empty        | ""
+  blank        | " "
+  empty_answer | "answer:"
+}
+
+type Reading = riddles(List<Riddle>) | mistake(Mistake)
+
+fn reading_of(file: Str) -> Reading {
+  Reading.riddles(parse(file)) catch mistake { :mistake(mistake) }
+}
+
+test "however its lines end, a file has the same riddles, or the same mistake on the same line" (
+  lines: List<(Sample, Bool, Ending)>,
+) {
+  var pasted = "", typed = ""
+  for (line, has_cr, ending) in lines.first_items(30) {
+    pasted.add("{line.text}{if has_cr { "\r" } else { "" }}{ending.text}")
+    typed.add("{line.text}\n")
+    expect reading_of(pasted) == reading_of(typed)
+    expect reading_of("Why?\n{pasted}answer: z") == reading_of("Why?\n{typed}answer: z")
+  }
+}
