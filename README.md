@@ -48,6 +48,9 @@ followed by the answers that it accepts:
     Where did we meet?
     answer: café
 
+A line ends with a line feed, U+2028 or U+2029, with any carriage return just before it. A riddle's
+lines come back joined by line feeds, which take a byte each.
+
 On a terminal, `develop` draws each riddle and asks for its answer, until the greeting comes or the
 input ends. Elsewhere, or with `--plain`, it asks nothing. The card remembers no progress, so give
 the answers that you have so far, in order:

@@ -497,7 +497,16 @@ test "a riddle can't command the terminal, though --plain gives it exactly" with
       "  │                      Why�[2J                       │",
       "  │                      not?                          │",
     ]
-    expect run_command("develop card --plain") == CommandResult { exit_code: 3, stdout: riddle }
+    expect run_command("develop card --plain")
+      == CommandResult { exit_code: 3, stdout: "\u{200f}Why\u{1b}[2J\nnot?" }
+  })
+}
+
+test "a pasted line break in a riddle takes one byte of room" with scenarios {
+  tight = "What has many keys,\r\u{2028}but no locks?\u{2029}answer: piano\n"
+  with_tool(() => {
+    expect write_with(tight, "'Happy birthday, Rosa!' --size 64").stderr.contains("need 118 bytes")
+    expect write_with(tight, "'Happy birthday, Rosa' --size 64").exit_code == 0
   })
 }
 

@@ -45,11 +45,12 @@ pub fn parse(file: Str) -> List<Riddle> fails Mistake {
     }
   }
 
+  text = file.replace("\u{2028}", "\n").replace("\u{2029}", "\n")
   var riddles = List<Riddle>()
 
   // The lines of a riddle that has had no answer yet, the number of the first, and its hint.
   var lines = List<Str>(), start: Size = 0, hint: Text? = none
-  for at, line in file.lines() {
+  for at, line in text.lines() {
     invariant every riddle in riddles {
       every answer in riddle.answers { is_all_visible(answer) }
     }

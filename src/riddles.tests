@@ -13,8 +13,7 @@ test "an answer's label may be in any case, after any indent" {
 }
 
 test "a line that only looks like an answer is part of the riddle" {
-  line =
-    each("answer", "answer : x", "answers: x", "The answer: x", "答えは何", "a\rb\u{2028}answer: x")
+  line = each("answer", "answer : x", "answers: x", "The answer: x", "答えは何", "a\ranswer: x")
   expect parse("{line}\nanswer:y") == [Riddle { text: line, answers: ["y"] }]
 }
 
@@ -38,7 +37,9 @@ test "a mistake is reported with its line" {
 // The parts of one riddle in a file. Each line gets a word of ours, so that it's what it seems.
 data Draft { lines: (Text, List<Text>), answers: (Text, List<Text>), gap: u8, indent: u8 }
 
-fn one_line(text: Str) -> Text { text.replace("\n", "").replace("\r", "") }
+fn one_line(text: Str) -> Text {
+  text.replace("\n", "").replace("\r", "").replace("\u{2028}", "").replace("\u{2029}", "")
+}
 
 fn visible(text: Str) -> Text {
   var kept = copy text
