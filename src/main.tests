@@ -681,3 +681,25 @@ test "an answer with an invisible character makes no card" with scenarios {
     expect read_file_bytes("card") is none
   })
 }
+
+test "a pasted riddles file gives away no answer or hint" with scenarios {
+  set_time_limit(120s)
+  file = "What has keys,\u{2028}but opens no locks?\u{2028}Hint\u{a0}: It is heavy.\n"
+    + "answer: piano\r\u{2028}Answer : a piano\u{2029}\u{200b}\n"
+    + "Where did we meet?\r\u{2029}answers: one word\n"
+    + "\u{feff}\u{200b}answer\u{2060}: café\u{2028}hint: You spilled your coffee.\n"
+  with_tool(() => {
+    expect write_with(file, "'Happy birthday, Rosa!'") == CommandResult {
+      stdout: "Wore the greeting and 2 riddles into 4,194,304 cells. The chip reads as blank.\n",
+    }
+
+    expect run_command("develop card --plain")
+      == CommandResult { exit_code: 3, stdout: "What has keys,\nbut opens no locks?" }
+    expect run_command("develop card --plain --answer 'a piano'")
+      == CommandResult { exit_code: 3, stdout: "Where did we meet?\nanswers: one word" }
+    expect run_command("develop card --plain --answer piano --answer 'the park'")
+      == wrong_answer(2, "Hint: You spilled your coffee.\n")
+    expect run_command("develop card --plain --answer piano --answer café")
+      == CommandResult { stdout: "Happy birthday, Rosa!" }
+  })
+}

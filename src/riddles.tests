@@ -218,3 +218,10 @@ test "however its lines end, a file has the same riddles, or the same mistake on
     expect reading_of("Why?\n{pasted}answer: z") == reading_of("Why?\n{typed}answer: z")
   }
 }
+
+test "a label with a space before its colon, or something unseen before it, is still a label" {
+  expect parse("Q\nHint : h\nanswer: a\nAnswer : b\n\u{200b}answer: c\nR\nanswer: d") == [
+    Riddle { text: "Q", answers: [" a", " b", " c"], hint: "h" },
+    Riddle { text: "R", answers: [" d"] },
+  ]
+}
