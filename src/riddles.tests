@@ -225,3 +225,42 @@ test "a label with a space before its colon, or something unseen before it, is s
     Riddle { text: "R", answers: [" d"] },
   ]
 }
+
+// All the white space that doesn't end a line, the direction marks, and the invisible characters.
+const unseen_chars = "\t\u{b}\u{c}\r \u{85}\u{a0}\u{1680}\u{202f}\u{205f}\u{3000}"
+  + "\u{2000}\u{2001}\u{2002}\u{2003}\u{2004}\u{2005}\u{2006}\u{2007}\u{2008}\u{2009}\u{200a}"
+  + "\u{61c}\u{200e}\u{200f}\u{202a}\u{202b}\u{202c}\u{202d}\u{202e}"
+  + "\u{2066}\u{2067}\u{2068}\u{2069}\u{ad}\u{200b}\u{2060}\u{feff}"
+
+fn padding(picks: [u8]) -> Text {
+  chars = unseen_chars.char_list()
+  picks.map(pick => "{chars[pick % chars.size]}").join("")
+}
+
+test "whatever is unseen around its labels or on its blank lines, a file is read as it looks" (
+  lines: List<(Sample, List<u8>, List<u8>)>,
+) {
+  var pasted = "", typed = ""
+  var is_in_riddle = true
+  for (line, before, after) in lines.first_items(30) {
+    // A riddle keeps its own lines as they're written, even the blank ones.
+    if line is :riddle | :answer { is_in_riddle = line is :riddle }
+    indent = if is_in_riddle and not line.text.contains(":") { "" } else { padding(before) }
+    pasted.add("{indent}{line.text.replace(":", "{padding(after)}:")}\n")
+    typed.add("{line.text}\n")
+    expect reading_of(pasted) == reading_of(typed)
+    expect reading_of("Why?\n{pasted}answer: z") == reading_of("Why?\n{typed}answer: z")
+  }
+}
+
+test "any other character in or around a label makes its line a riddle's text" (c: Char) {
+  if c is '\n' | '\u{2028}' | '\u{2029}' | ':' { return }
+  var lines: List<Text> = ["ans{c}wer: x", "hi{c}nt: x"]
+  if not unseen_chars.char_list().has(c) {
+    lines += ["{c}answer: x", "answer{c}: x", "{c}hint: x", "hint{c}: x", "{c}"]
+  }
+
+  for line in lines {
+    expect parse("{line}\nanswer:y") == [Riddle { text: line, answers: ["y"] }]
+  }
+}
