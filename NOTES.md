@@ -24,6 +24,7 @@ None.
 14. A hint never changes which answers open a riddle.
 15. A card that's already been sent opens to the same answers as before, and gives the same riddles,
     hints and greeting.
+16. On a new card, no line that's an answer or a hint is ever shown as part of a riddle.
 
 ## Other rules
 - A modest amount of ordinary use is 10,000 rewrites of every page.
@@ -59,8 +60,8 @@ None.
 - White space is what Unicode calls so, which includes no-break spaces but not zero-width ones. Case
   follows Unicode's default rules, so Turkish `ı` doesn't match `I`. Look-alikes such as `²` and `2`,
   or `’` and `'`, don't match.
-- In a riddles file, an indent or a blank line may have any white space and direction marks, so that
-  a pasted mark can't make an answer part of a riddle. A byte order mark at the start is dropped.
+- A byte order mark at the start of a riddles file is dropped.
+- Blank lines around a riddle are dropped. One between its lines is kept as it was written.
 - Blank lines between two answers aren't a riddle, so both answers are for the riddle above.
 - Only a file's first mistake is reported. A riddle with no answer is reported at its first line.
 - An answer of nothing but invisible characters is reported for the first of them, and not as empty.

@@ -51,6 +51,11 @@ followed by the answers that it accepts:
 A line ends with a line feed, U+2028 or U+2029, with any carriage return just before it. A riddle's
 lines come back joined by line feeds, which take a byte each.
 
+The labels `answer:` and `hint:` may be in any case. White space, direction marks and invisible
+characters (see below) may come before the word, and between it and its colon, so `Answer : b` is an
+answer. A line with nothing but those is blank. Any other spelling, such as `answers:`, is a riddle's
+text, and your recipient will see it.
+
 On a terminal, `develop` draws each riddle and asks for its answer, until the greeting comes or the
 input ends. Elsewhere, or with `--plain`, it asks nothing. The card remembers no progress, so give
 the answers that you have so far, in order:
@@ -162,9 +167,10 @@ are only saved by its all-or-nothing calls.
   cells. Three real cards are kept in test/sent, one of them with a pasted riddle, and
   src/first_edition.tests is a model of the first format.
 - That unwritten and hopelessly worn cards are unreadable, and fading ones never garbled.
-- That a riddles file is read as it was written, that answers match as they should, and that at
-  every riddle of a generated trail just its own answers open it. A wrong answer should open a lock
-  about once in 2^128 tries, which is an estimate.
+- That a riddles file is read as it looks, however its lines end and whatever is unseen around its
+  labels, so that no answer or hint becomes part of a riddle.
+- That answers match as they should, and that at every riddle of a generated trail just its own
+  answers open it. A wrong answer should open a lock about once in 2^128 tries, which is an estimate.
 - That a trail gives nothing away: the bytes after an unanswered riddle look random, and a later
   answer is no way around it. Tests can only find a plain leak, so the rest relies on HMAC-SHA-256.
 - That a fading card never calls a right answer wrong, that the longest trail of 503 riddles opens,

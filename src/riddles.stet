@@ -55,17 +55,17 @@ pub fn parse(file: Str) -> List<Riddle> fails Mistake {
       every answer in riddle.answers { is_all_visible(answer) }
     }
 
-    if after_label("hint:", line) is some(written) {
+    if after_label("hint", line) is some(written) {
       if not lines.is_empty() {
         set_hint(edit hint, written, at + 1)
       } else {
         if riddles.is_empty() { fail Mistake.stray_hint(at + 1) }
         set_hint(edit riddles[riddles.size - 1].hint, written, at + 1)
       }
-    } else if after_label("answer:", line) is some(answer) {
+    } else if after_label("answer", line) is some(answer) {
       if matching.is_empty(answer) { fail Mistake.empty_answer(at + 1) }
       if first_invisible(answer) is some(c) { fail Mistake.invisible_in_answer(at + 1, c) }
-      if lines.find_last_where(each => not matching.is_empty(each)) is some(last) {
+      if lines.find_last_where(each => not is_blank(each)) is some(last) {
         riddles.push(Riddle {
           text: lines[..last + 1].join("\n"),
           answers: [answer],
@@ -79,7 +79,7 @@ pub fn parse(file: Str) -> List<Riddle> fails Mistake {
       }
     } else if not lines.is_empty() {
       lines.push(line)
-    } else if not matching.is_empty(line) {
+    } else if not is_blank(line) {
       lines.push(line)
       start = at + 1
     }
@@ -108,9 +108,18 @@ fn set_hint(edit hint: Text?, written: Str, line: Size) fails Mistake {
   hint = unicode.trim(written)
 }
 
-// An indent may have direction marks, or a pasted answer or hint would be shown as a riddle.
-fn after_label(label: Str, line: Str) -> Str? {
-  (_, rest) = unicode.split_prefix_where(line, c => matching.is_ignored(c))
-  start = rest.first_bytes(label.size)
-  if start.equals_no_case_ascii(label) { rest[start.size..] } else { none }
+// These may pad a label or fill a blank line, or a pasted answer or hint would be shown as a
+// riddle.
+fn is_unseen(c: Char) -> Bool { matching.is_ignored(c) or is_invisible(c) }
+
+fn skip_unseen(text: Str) -> Str { unicode.split_prefix_where(text, c => is_unseen(c)).1 }
+
+fn is_blank(line: Str) -> Bool { skip_unseen(line).is_empty() }
+
+// Returns what follows the colon, if the line is labeled with this word.
+fn after_label(word: Str, line: Str) -> Str? {
+  rest = skip_unseen(line)
+  start = rest.first_bytes(word.size)
+  if not start.equals_no_case_ascii(word) { return none }
+  skip_unseen(rest[start.size..]).strip_prefix(":")
 }

@@ -13,7 +13,7 @@ test "an answer's label may be in any case, after any indent" {
 }
 
 test "a line that only looks like an answer is part of the riddle" {
-  line = each("answer", "answer : x", "answers: x", "The answer: x", "答えは何", "a\ranswer: x")
+  line = each("answer", "answer is: x", "answers: x", "The answer: x", "答えは何", "a\ranswer: x")
   expect parse("{line}\nanswer:y") == [Riddle { text: line, answers: ["y"] }]
 }
 
@@ -75,7 +75,7 @@ test "a hint's label may be in any case, after any indent, and its ends are trim
 }
 
 test "a line that only looks like a hint is part of the riddle" {
-  line = each("hint", "hint : x", "hints: x", "A hint: x")
+  line = each("hint", "hint 1: x", "hints: x", "A hint: x")
   expect parse("Why?\n{line}\nanswer:y") == [Riddle { text: "Why?\n{line}", answers: ["y"] }]
 }
 
