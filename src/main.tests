@@ -562,6 +562,18 @@ test "on a terminal, --answer skips a riddle, and the end of input exits with 3"
   })
 }
 
+test "a line that's typed during a reveal isn't judged, right or wrong" with scenarios {
+  set_time_limit(120s)
+  with_riddle_card(() => {
+    process = scenarios.start_command("develop card", has_terminal: true)
+    expect becomes_true(10s, () => process.terminal_output().contains("░"))
+    process.type_text("organ\r\rpiano\r")
+    expect up_to_prompt(process).ends_with("\n  Riddle 1 of 2.\n{prompt}")
+    expect reply_to(process, "-5") == "Not that. Try again.\n{prompt}"
+    expect process.terminal_output().count(prompt) == 2
+  })
+}
+
 test "nothing is asked in a pipeline, with --plain, or after a wrong --answer" with scenarios {
   set_time_limit(120s)
   with_riddle_card(() => {
