@@ -25,6 +25,8 @@ None.
 15. A card that's already been sent opens to the same answers as before, and gives the same riddles,
     hints and greeting.
 16. On a new card, no line that's an answer or a hint is ever shown as part of a riddle.
+17. Nothing that's typed during a reveal spoils the picture, or is judged unseen. The terminal is
+    always left as it was.
 
 ## Other rules
 - A modest amount of ordinary use is 10,000 rewrites of every page.
@@ -52,6 +54,11 @@ None.
 - The picture shows a tab as a space and any other control character as U+FFFD. It leaves out a byte
   order mark at the start. It's animated only if it fits on the terminal, and has no color under
   NO_COLOR.
+- A job in the background can't keep keys off the screen, so it draws its card with no animation.
+- Keys that were typed before a card is drawn on a terminal are dropped too, even if it isn't
+  animated. Unless the terminal is a dumb one, the row that the card begins on is cleared first.
+- During a reveal, Ctrl-Z and Ctrl-S are dropped like other keys. Ctrl-C and Ctrl-\ leave the picture
+  as far as it had come.
 - The card file holds each cell's wear count, so anyone who has it can read a first riddle and its
   hint, or a greeting that has no riddles.
 - The card file has no checksum of its own. Damage among its cells counts as wear.

@@ -30,6 +30,9 @@ block, so a drawing keeps its shape if its lines fit in 46 columns, and the dire
 text are left out. `develop --plain` prints just the greeting, byte for byte, and
 `wornflash blank decoy.card` makes a card with nothing on it.
 
+Whatever you type during a reveal is dropped without being shown, so wait for `Your answer: ` before
+you answer a riddle. Ctrl-C still ends `develop`, and the terminal is left as it was.
+
 The exit code is 1 for an unreadable card, 2 for a bad argument or file, 3 if a riddle is still to be
 answered, and 4 for a wrong answer. A faded card may still develop on another try.
 
@@ -178,6 +181,8 @@ are only saved by its all-or-nothing calls.
 - That a hint on any line of a riddles file changes no riddle's text or answers, and that it's shown
   as it was written but can't command the terminal. The program from before hints was tried by hand.
 - What's said at the prompt, and the exit codes.
+- That no key or paste during a reveal spoils the card or is judged, that Ctrl-C ends it, and that the
+  terminal is left as it was. These are tried with the built program, on a real terminal.
 - That each new chip has cells of its own, and each run fresh noise.
 - That the command line reaches the right code with the right values.
 - The error correction and the layout.

@@ -5,4 +5,6 @@ limits src/main.stet
   may read $--riddles
   may edit $1
   only src/main may use files
+  only src/keyboard, test/typing may use Exec
+  nobody may use network
   only src/sender, src/everyday may use src/flash.Rig

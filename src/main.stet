@@ -10,6 +10,7 @@ import ./everyday { Rewrites }
 import ./flash { Flash, Kib, Rig }
 import ./hex_dump
 import ./hints
+import ./keyboard { Keyboard }
 import ./layout
 import ./quiz
 import ./riddles { Riddle }
@@ -237,11 +238,11 @@ fn develop(card: Path, answers: [List<u8>], is_plain: Bool) -> Stop {
   // Only what an answer has led to is shown, and --plain prints exactly that.
   claim never uses Stdout except [io.with_stdout, darkroom.show, quiz.ask]
   claim before quiz.ask(asked) {
-    last darkroom.show(_, shown) returned _ and shown is :riddle(gate) and gate == asked
+    last darkroom.show(_, shown, _) returned _ and shown is :riddle(gate) and gate == asked
   }
 
   claim before io.with_stdout(_) { trail.follow returned _ }
-  claim before darkroom.show(_, shown) {
+  claim before darkroom.show(_, shown, _) {
     (any trail.follow returned reached { shown == reached })
       or any Gate.open returned some(reached) { shown == reached }
   }
@@ -268,10 +269,11 @@ fn develop(card: Path, answers: [List<u8>], is_plain: Bool) -> Stop {
     return stop
   }
 
-  darkroom.show(developed, stop)
+  keyboard = Keyboard()
+  darkroom.show(developed, stop, keyboard)
   while stop is :riddle(gate) and quiz.can_ask() {
     stop = quiz.ask(gate) else break
-    darkroom.show(developed, stop)
+    darkroom.show(developed, stop, keyboard)
   }
 
   stop
