@@ -328,6 +328,16 @@ test "a drawing and a wrapped line are drawn as one block" with scenarios {
   ])
 }
 
+test "signs such as the end of a verse are drawn inside the frame" with scenarios {
+  set_time_limit(120s)
+  numbers = "\u{600}1 \u{601}1 \u{602}1 \u{603}1 \u{604}1 \u{605}1 \u{6dd}1 \u{70f}1 \u{890}1 "
+    + "\u{891}1 \u{8e2}1 \u{110bd}1 \u{110cd}1"
+  expect_drawn("a\u{6dd}b\n{numbers}", [
+    "  │       a\u{6dd}b                                          │",
+    "  │       {numbers}       │",
+  ])
+}
+
 test "on a terminal, the card rises out of the grain" with scenarios {
   with_tool(() => {
     expect run_command("write card Hooray! --size 16").exit_code == 0

@@ -61,6 +61,11 @@ test "a character that's wider than a row is wrapped" {
   expect wrapped("ᄀ".repeat(40)) == ["ᄀ".repeat(23), "ᄀ".repeat(17)]
 }
 
+test "a hundred end-of-verse signs are wrapped" {
+  sign = "\u{6dd}"
+  expect wrapped(sign.repeat(100)) == [sign.repeat(46), sign.repeat(46), sign.repeat(8)]
+}
+
 test "the spaces in a line are kept" {
   expect wrapped("H A P P Y   B D A Y") == ["H A P P Y   B D A Y"]
   expect wrapped("  ^ ^  \n( o.o )") == ["  ^ ^  ", "( o.o )"]
