@@ -17,9 +17,24 @@ test "the whole picture" {
   ]
 }
 
+// A terminal gives each of these a column, though the library gives them none.
+const signs: List<Char> = [
+  '\u{600}', '\u{601}', '\u{602}', '\u{603}', '\u{604}', '\u{605}', '\u{6dd}', '\u{70f}', '\u{890}',
+  '\u{891}', '\u{8e2}', '\u{110bd}', '\u{110cd}',
+]
+
+// Returns the text with a letter of one column in place of each sign.
+fn signs_as_letters(text: Str) -> Text {
+  var lettered = copy text
+  for sign in signs { lettered = lettered.replace("{sign}", "x") }
+  lettered
+}
+
+fn screen_width(text: Str) -> Int { unicode.display_width(signs_as_letters(text)) }
+
 fn expect_safe(greeting: Str, grain: Grain) {
   for line in Picture(greeting).draw(grain, false) {
-    expect unicode.display_width(line) == columns
+    expect screen_width(line) == columns
     expect not line.chars.any(c => c.is_unsafe_to_print())
   }
 }
@@ -139,6 +154,7 @@ type Piece =
   | space
   | line_break
   | direction_mark(u8)
+  | sign(u8)
   | control(Control)
 
 table Control         | text: Str {
@@ -173,6 +189,7 @@ fn greeting_of(pieces: [Piece]) -> Text {
       :space => " "
       :line_break => "\n"
       :direction_mark(which) => "{direction_marks[which % direction_marks.size]}"
+      :sign(which) => "{signs[which % signs.size]}"
       :control(control) => copy control.text
     })
     .join("")
@@ -191,6 +208,22 @@ test "a pasted greeting looks just like a typed one" (pieces: List<Piece>, grain
   expect Picture(greeting).draw(grain, false) == Picture(as_typed(greeting)).draw(grain, false)
 }
 
+test "a sign is wrapped and centered just as a letter is" (pieces: List<Piece>) {
+  greeting = greeting_of(pieces)
+  expect signs_as_letters(lettering(greeting)) == lettering(signs_as_letters(greeting))
+}
+
+test "each sign fits at the end of a row, and comes through the grain, just as a letter does" {
+  around = "{each(signs)}{each("", " ", "1", "❤\u{fe0f}")}"
+  for length in 44..=46 {
+    greeting = "{"a".repeat(length)}{around} b {around}"
+    for grain in [0, 130, 400] {
+      expect Picture(greeting).draw(grain, false).map(line => signs_as_letters(line))
+        == Picture(signs_as_letters(greeting)).draw(grain, false)
+    }
+  }
+}
+
 // Marks can part a CR from its LF, hide a byte order mark or stand alone on the last line.
 test "every short run of spaces, breaks and marks is drawn like the typed one" {
   parts = ["", "a", " ", "\r", "\n", "\u{2028}", "\u{2029}", "\u{feff}", "\u{200f}"]
@@ -199,7 +232,7 @@ test "every short run of spaces, breaks and marks is drawn like the typed one" {
 }
 
 test "every row fits, however its characters join" (pieces: List<Piece>) {
-  for row in wrapped(greeting_of(pieces)) { expect unicode.display_width(row) <= 46 }
+  for row in wrapped(greeting_of(pieces)) { expect screen_width(row) <= 46 }
 }
 
 // Returns a line that has nothing in it which the picture would replace.
@@ -209,18 +242,18 @@ fn line_of(pieces: [Piece]) -> Text {
 
 // Returns what should be below the cake. The rows begin in one column, and the widest is centered.
 fn lid_with(rows: [Text]) -> Text {
-  widest = rows.map(row => unicode.display_width(row)).max() else 0
+  widest = rows.map(row => screen_width(row)).max() else 0
   left = (52 - widest) / 2
   var lid = " ".repeat(52)
   for row in rows {
-    lid.add("\n{" ".repeat(left)}{row}{" ".repeat(52 - left - unicode.display_width(row))}")
+    lid.add("\n{" ".repeat(left)}{row}{" ".repeat(52 - left - screen_width(row))}")
   }
 
   "{lid}\n{" ".repeat(52)}"
 }
 
 test "lines that fit are drawn exactly as they were written" (drawn: List<List<Piece>>) {
-  var lines = drawn.map(pieces => line_of(pieces)).filter(line => unicode.display_width(line) <= 46)
+  var lines = drawn.map(pieces => line_of(pieces)).filter(line => screen_width(line) <= 46)
   lines.push("Love, Sam")
   expect lettering(lines.join("\n")) == lid_with(lines)
 }
@@ -300,6 +333,6 @@ test "as the grain falls, letters come through and stay, and none is ever wrong"
 test "an invisible character keeps its neighbors apart while the picture is grainy" {
   greeting = each("❤\u{200b}\u{fe0f}", "👍\u{feff}\u{1f3fd}").repeat(9)
   for grain in 0..=300 {
-    for line in Picture(greeting).draw(grain, false) { expect unicode.display_width(line) == 56 }
+    for line in Picture(greeting).draw(grain, false) { expect screen_width(line) == 56 }
   }
 }
