@@ -14,7 +14,8 @@ None.
 6. No command overwrites another file with a new card, or leaves me with half of one.
 7. A chip of a few million cells is written and developed in seconds, at a few bytes a cell.
 8. A drawing that's laid out with spaces keeps its shape, so long as its lines fit.
-9. No greeting, riddle or hint can command the terminal, or break the card's frame.
+9. No greeting, riddle or hint can command the terminal, or break the card's frame. Terminals disagree
+   about joined emoji, so the frame is only promised on one that gives each of them two columns.
 10. Short of guessing, nobody can learn an answer, or read anything behind an unanswered riddle, even
     from the wear counts in the card file. Lengths may show.
 11. An accepted answer always opens its riddle, and no other does. A fading card never calls a right
@@ -49,6 +50,8 @@ None.
   row, counting that row's spaces, and an odd column left over goes on the right.
 - The picture leaves out the direction marks: U+061C, U+200E, U+200F, U+202A to U+202E, and U+2066
   to U+2069. It looks just as it would for the greeting without them. The card still holds them.
+- The signs U+0600 to U+0605, U+06DD, U+070F, U+0890, U+0891, U+08E2, U+110BD and U+110CD each take
+  one column, and are wrapped, centered and hidden by the grain as a letter is.
 - In the picture, U+2028 and U+2029 each end a line as a line feed does, so a carriage return just
   before one is part of that line's ending.
 - The picture shows a tab as a space and any other control character as U+FFFD. It leaves out a byte

@@ -30,6 +30,10 @@ block, so a drawing keeps its shape if its lines fit in 46 columns, and the dire
 text are left out. `develop --plain` prints just the greeting, byte for byte, and
 `wornflash blank decoy.card` makes a card with nothing on it.
 
+The frame is straight so long as your terminal agrees about each character's width. Terminals disagree
+about joined emoji, such as `👏🏽`, a family or a heart with U+FE0F. Each counts as two columns here, so
+on some terminals it bends the frame.
+
 Whatever you type during a reveal is dropped without being shown, so wait for `Your answer: ` before
 you answer a riddle. Ctrl-C still ends `develop`, and the terminal is left as it was.
 
@@ -189,7 +193,9 @@ are only saved by its all-or-nothing calls.
 - That the picture shows all of a greeting but its direction marks, with its spaces, as one centered
   block, and that a drawing keeps its shape.
 - That no greeting or riddle can command the terminal or break the frame, even while the picture is grainy.
-  Every code point is tried between two letters, and longer greetings are generated.
+  Every code point is tried between two letters, and longer greetings are generated. The tests take
+  widths from Stet's library, but for the thirteen signs that NOTES.md lists, and so they too count a
+  joined emoji as two columns.
 - That a new card overwrites nothing, and a crash or a second command leaves no card half saved and
   loses no wear.
 - That damage among a card's cells counts as wear, and that a command which can't print its last

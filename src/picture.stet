@@ -34,7 +34,29 @@ const cake: List<(Text, Ink)> = [
   (`═══╧═══════════════════════╧═══`, :candle),
 ]
 
-fn centered(text: Str, ink: Ink) -> Row { Row { text: unicode.center(text, lid_columns), ink } }
+// Terminals give these signs a column each, but the library gives them none, and joins them to what
+// follows. So text is measured with a letter in each one's place. That has as many bytes as the
+// sign, so a position in the result is the same position in the text.
+fn as_measured(text: Str) -> Text {
+  var measured = ""
+  for c in text.chars {
+    measured.push_char(match c {
+      '\u{600}'..='\u{605}' | '\u{6dd}' | '\u{70f}' => 'å'
+      '\u{890}' | '\u{891}' | '\u{8e2}' => 'ḁ'
+      '\u{110bd}' | '\u{110cd}' => '𝐚'
+      else => c
+    })
+  }
+
+  measured
+}
+
+fn width(text: Str) -> Int { unicode.display_width(as_measured(text)) }
+
+fn centered(text: Str, ink: Ink) -> Row {
+  spare = lid_columns - width(text)
+  Row { text: "{" ".repeat(spare / 2)}{text}{" ".repeat(spare - spare / 2)}", ink }
+}
 
 pub fn Picture.new(greeting: Str) -> Picture {
   var rows: List<Row> = [centered("", :casing)]
@@ -47,8 +69,8 @@ pub fn Picture.new(greeting: Str) -> Picture {
 
 // Pads the rows to one width, so that they begin in the same column when they're centered.
 fn as_block(rows: [Text]) -> List<Text> {
-  widest = rows.map(row => unicode.display_width(row)).max() else return []
-  rows.map(row => unicode.pad_end(row, widest))
+  widest = rows.map(row => width(row)).max() else return []
+  rows.map(row => "{row}{" ".repeat(widest - width(row))}")
 }
 
 // A card comes from someone else, so its greeting mustn't be able to command the terminal.
@@ -73,9 +95,10 @@ fn plain_text(greeting: Str) -> Text {
 
 // Cuts a line into rows that fit. Only the spaces at a cut are left out.
 fn rows_of(line: Str) -> List<Text> {
+  measured = as_measured(line)
   var rows = List<Text>(), rest = line
   loop {
-    row = first_row(rest)
+    row = rest[..first_row(measured.last_bytes(rest.size)).size]
     rows.push(row)
     rest = rest[row.size..].trim_start()
     if rest.is_empty() { return rows }
@@ -129,17 +152,19 @@ pub fn Picture.draw(self, grain: Grain, has_color: Bool) -> List<Text> {
 // Each character comes through at a grain of its own. Until then it's a shade, and never a wrong
 // letter.
 fn grainy(text: Str, grain: Grain, edit rng: random.Rng) -> Text {
-  var shown = ""
-  for character in unicode.graphemes(text) {
+  var shown = "", rest = text
+  for character in unicode.graphemes(as_measured(text)) {
     is_space = character == " "
     haze = grain - if is_space { rng.between(100, 700) } else { rng.between(10, 250) }
 
     // A character with no width has no shade. If it were dropped, its neighbors could join.
     if haze <= 0 or unicode.display_width(character) == 0 {
-      shown.add(character)
+      shown.add(rest[..character.size])
     } else {
       shown.add(shade(is_space, haze).repeat(unicode.display_width(character)))
     }
+
+    rest = rest[character.size..]
   }
 
   shown
