@@ -48,7 +48,7 @@ was no panic, lost card or garbled text, and nothing took over 12 s. For lines t
 as `hint:` and `answer:`, no hint came early or with another riddle, or changed which answers open one.
 
 ### Bugs, worst first
-Both are small, and neither is fixed yet.
+Both are small. The first has been fixed, and the second hasn't yet.
 
 1. **Enter during the reveal leaves pieces of the grainy card on the screen.** On a terminal of 80 by
    60, develop a card with two riddles, answer the first, and press Enter three times while the second
@@ -61,7 +61,7 @@ Both are small, and neither is fixed yet.
 
 ### For the owner to decide
 `write` accepts each of these files without a warning, so the sender may only hear of it from the
-recipient.
+recipient. The owner has since decided the first three, and README.md has the rules.
 
 - **A label that's nearly right gives away its answer or hint.** `Hint : h`, with a space as in French,
   is drawn as part of its riddle, before any guess. `Answer : b` after `answer: a` isn't accepted, and
@@ -91,7 +91,7 @@ riddles files of about 1 MiB, full cards of the largest size after 10,000 rewrit
 card, and `--plain` always gave the bytes that `write` had read. The two bugs above weren't tried again.
 
 ### Bugs
-There's one, which is small and isn't fixed yet.
+There's one, which is small and has been fixed.
 
 1. **A few visible signs, mostly Arabic, break the frame.** Write `a۝b`, with U+06DD, the end-of-verse
    sign, and develop it. Its row should be 56 columns wide like the others, by rule 9. In tmux 3.3a
@@ -100,6 +100,8 @@ There's one, which is small and isn't fixed yet.
    U+0605, U+070F, U+0890, U+0891, U+08E2, U+110BD and U+110CD also push the side out by a column each.
 
 ### For the owner to decide
+The owner has since decided about emoji, and rule 9 has the limit.
+
 - **Everyday emoji bend the frame on some terminals.** Terminals disagree about their width. In tmux
   3.3a, each `❤️` or `4️⃣` pulls the card's side in by a column, and each `👏🏽` pushes it out by two.
   Thirteen `👏🏽` overflow a terminal of 80 columns, and the reveal leaves eight extra top edges. Making
