@@ -74,7 +74,7 @@ the answers that you have so far, in order:
 Answers match if they differ only in case, white space, direction marks or how an accent is encoded.
 Accents and punctuation count. `write` refuses an answer that has one of the *invisible characters*,
 U+00AD, U+200B, U+2060 and U+FEFF, and names its line and the character. Other look-alikes still
-differ, such as `’` and `'`, or a heart with and without U+FE0F, so list both as answers.
+differ, such as `²` and `2`, `’` and `'`, or a heart with and without U+FE0F, so list both as answers.
 
 The riddles' text, and 64 bytes for each answer, share the chip's room with the greeting. A version
 of wornflash from before there were riddles finds such a card unreadable.
