@@ -1,8 +1,7 @@
 // Draws the card: a chip with a cake and the greeting on its lid.
-import printf
 import random
 import unicode
-import ./matching
+import ./characters
 
 const text_columns = 46
 const lid_columns = 52
@@ -73,24 +72,8 @@ fn as_block(rows: [Text]) -> List<Text> {
   rows.map(row => "{row}{" ".repeat(widest - width(row))}")
 }
 
-// A card comes from someone else, so its greeting mustn't be able to command the terminal.
 fn wrapped(greeting: Str) -> List<Text> {
-  plain_text(greeting).lines().flat_map(line => rows_of(printf.replace_control_chars(line)))
-}
-
-// Leaves out the direction marks, and turns separators into line feeds and tabs into spaces.
-fn plain_text(greeting: Str) -> Text {
-  var plain = ""
-  for c in greeting.chars {
-    match c {
-      _ if matching.is_direction_mark(c) => {}
-      '\u{2028}' | '\u{2029}' => plain.push('\n')
-      '\t' => plain.push(' ')
-      else => plain.push_char(c)
-    }
-  }
-
-  plain
+  characters.safe_lines(greeting).flat_map(line => rows_of(line.replace("\t", " ")))
 }
 
 // Cuts a line into rows that fit. Only the spaces at a cut are left out.

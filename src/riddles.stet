@@ -1,6 +1,7 @@
 // Reads a riddles file, in which each riddle's lines are followed by its `answer:` lines. Its
 // `hint:` line may come anywhere after its first.
 import unicode
+import ./characters
 import ./matching
 
 pub const max_file_bytes = 1 << 20
@@ -45,7 +46,7 @@ pub fn parse(file: Str) -> List<Riddle> fails Mistake {
     }
   }
 
-  text = file.replace("\u{2028}", "\n").replace("\u{2029}", "\n")
+  text = characters.replace_line_separators(file, "\n")
   var riddles = List<Riddle>()
 
   // The lines of a riddle that has had no answer yet, the number of the first, and its hint.
@@ -94,12 +95,10 @@ spec fn is_all_visible(answer: Str) -> Bool {
   every c in answer.char_list() { c is not '\u{ad}' | '\u{200b}' | '\u{2060}' | '\u{feff}' }
 }
 
-fn is_invisible(c: Char) -> Bool { c is '\u{ad}' | '\u{200b}' | '\u{2060}' | '\u{feff}' }
-
 fn first_invisible(answer: Str) -> Char? {
   claim (result is none) == is_all_visible(answer)
 
-  answer.char_list().first_where(c => is_invisible(c))
+  answer.char_list().first_where(c => characters.is_invisible(c))
 }
 
 fn set_hint(edit hint: Text?, written: Str, line: Size) fails Mistake {
@@ -110,16 +109,18 @@ fn set_hint(edit hint: Text?, written: Str, line: Size) fails Mistake {
 
 // These may pad a label or fill a blank line, or a pasted answer or hint would be shown as a
 // riddle.
-fn is_unseen(c: Char) -> Bool { matching.is_ignored(c) or is_invisible(c) }
+fn is_padding(c: Char) -> Bool {
+  c.is_space() or characters.is_direction_mark(c) or characters.is_invisible(c)
+}
 
-fn skip_unseen(text: Str) -> Str { unicode.split_prefix_where(text, c => is_unseen(c)).1 }
+fn skip_padding(text: Str) -> Str { unicode.split_prefix_where(text, c => is_padding(c)).1 }
 
-fn is_blank(line: Str) -> Bool { skip_unseen(line).is_empty() }
+fn is_blank(line: Str) -> Bool { skip_padding(line).is_empty() }
 
 // Returns what follows the colon, if the line is labeled with this word.
 fn after_label(word: Str, line: Str) -> Str? {
-  rest = skip_unseen(line)
+  rest = skip_padding(line)
   start = rest.first_bytes(word.size)
   if not start.equals_no_case_ascii(word) { return none }
-  skip_unseen(rest[start.size..]).strip_prefix(":")
+  skip_padding(rest[start.size..]).strip_prefix(":")
 }
