@@ -47,48 +47,55 @@ pub fn parse(file: Str) -> List<Riddle> fails Mistake {
   }
 
   text = characters.replace_line_separators(file, "\n")
+  var entries = List<Entry>()
+  for at, line in text.lines() { add_line(edit entries, line, at + 1) }
+  if entries.is_empty() { fail Mistake.no_riddle }
   var riddles = List<Riddle>()
-
-  // The lines of a riddle that has had no answer yet, the number of the first, and its hint.
-  var lines = List<Str>(), start: Size = 0, hint: Text? = none
-  for at, line in text.lines() {
-    invariant every riddle in riddles {
-      every answer in riddle.answers { is_all_visible(answer) }
-    }
-
-    if after_label("hint", line) is some(written) {
-      if not lines.is_empty() {
-        set_hint(edit hint, written, at + 1)
-      } else {
-        if riddles.is_empty() { fail Mistake.stray_hint(at + 1) }
-        set_hint(edit riddles[riddles.size - 1].hint, written, at + 1)
-      }
-    } else if after_label("answer", line) is some(answer) {
-      if matching.is_empty(answer) { fail Mistake.empty_answer(at + 1) }
-      if first_invisible(answer) is some(c) { fail Mistake.invisible_in_answer(at + 1, c) }
-      if lines.find_last_where(each => not is_blank(each)) is some(last) {
-        riddles.push(Riddle {
-          text: lines[..last + 1].join("\n"),
-          answers: [answer],
-          hint: hint.take(),
-        })
-
-        lines.clear()
-      } else {
-        if riddles.is_empty() { fail Mistake.stray_answer(at + 1) }
-        riddles[riddles.size - 1].answers.push(answer)
-      }
-    } else if not lines.is_empty() {
-      lines.push(line)
-    } else if not is_blank(line) {
-      lines.push(line)
-      start = at + 1
-    }
-  }
-
-  if not lines.is_empty() { fail Mistake.unanswered(start) }
-  if riddles.is_empty() { fail Mistake.no_riddle }
+  for entry in take entries { riddles.push(entry.finish()) }
   riddles
+}
+
+// Every line belongs to the last riddle that has begun, but text after an answer begins a new one.
+fn add_line(edit entries: List<Entry>, line: Str, number: Size) fails Mistake {
+  from line
+
+  match kind_of(line) {
+    :answer(answer) => {
+      check_answer(answer, number)
+      edit entry = entries.last() else fail Mistake.stray_answer(number)
+      entry.answers.push(answer)
+    }
+    :hint(hint) => {
+      edit entry = entries.last() else fail Mistake.stray_hint(number)
+      entry.set_hint(hint, number)
+    }
+    _ if edit entries.last() is some(entry) and entry.answers.is_empty() => entry.lines.push(line)
+    :text => entries.push(Entry { first_line: number, lines: [line] })
+    :blank => {}
+  }
+}
+
+// As much of a riddle as has been read. Its first line isn't blank, but its last may be.
+type Entry { first_line: Size, lines: List<Str>, answers: List<Text> = [], hint: Text? = none }
+  claim every answer in @answers { is_all_visible(answer) }
+
+fn Entry.set_hint(edit self, written: Str, line: Size) fails Mistake {
+  if @hint is not none { fail Mistake.second_hint(line) }
+  if matching.is_empty(written) { fail Mistake.empty_hint(line) }
+  @hint = unicode.trim(written)
+}
+
+fn Entry.finish(take self) -> Riddle fails Mistake {
+  if @answers.is_empty() { fail Mistake.unanswered(@first_line) }
+  last = @lines.find_last_where(line => not is_blank(line)) else panic("a riddle begins with text")
+  Riddle { text: @lines[..last + 1].join("\n"), answers: @answers, hint: @hint }
+}
+
+fn check_answer(answer: Str, line: Size) fails Mistake {
+  claim if succeeds { is_all_visible(answer) }
+
+  if matching.is_empty(answer) { fail Mistake.empty_answer(line) }
+  if first_invisible(answer) is some(c) { fail Mistake.invisible_in_answer(line, c) }
 }
 
 spec fn is_all_visible(answer: Str) -> Bool {
@@ -101,10 +108,22 @@ fn first_invisible(answer: Str) -> Char? {
   answer.char_list().first_where(c => characters.is_invisible(c))
 }
 
-fn set_hint(edit hint: Text?, written: Str, line: Size) fails Mistake {
-  if hint is not none { fail Mistake.second_hint(line) }
-  if matching.is_empty(written) { fail Mistake.empty_hint(line) }
-  hint = unicode.trim(written)
+// An answer or a hint is all that follows its label's colon.
+type LineKind = answer(Str) | hint(Str) | text | blank
+
+fn kind_of(line: Str) -> LineKind {
+  rest = skip_padding(line)
+  if rest.is_empty() { return :blank }
+  if after_label("answer", rest) is some(answer) { return :answer(answer) }
+  if after_label("hint", rest) is some(hint) { return :hint(hint) }
+  :text
+}
+
+// Returns what follows the colon, if the text begins with this word as a label.
+fn after_label(word: Str, text: Str) -> Str? {
+  start = text.first_bytes(word.size)
+  if not start.equals_no_case_ascii(word) { return none }
+  skip_padding(text[start.size..]).strip_prefix(":")
 }
 
 // These may pad a label or fill a blank line, or a pasted answer or hint would be shown as a
@@ -116,11 +135,3 @@ fn is_padding(c: Char) -> Bool {
 fn skip_padding(text: Str) -> Str { unicode.split_prefix_where(text, c => is_padding(c)).1 }
 
 fn is_blank(line: Str) -> Bool { skip_padding(line).is_empty() }
-
-// Returns what follows the colon, if the line is labeled with this word.
-fn after_label(word: Str, line: Str) -> Str? {
-  rest = skip_padding(line)
-  start = rest.first_bytes(word.size)
-  if not start.equals_no_case_ascii(word) { return none }
-  skip_padding(rest[start.size..]).strip_prefix(":")
-}
