@@ -1,11 +1,12 @@
-// Where a greeting's bits lie on the chip. The sender and the developer have to agree on this.
+// Where a message's bits lie on the chip, whether it's a greeting or a trail of riddles. The sender
+// and the developer have to agree on this.
 //
 // Cells are used in neighboring pairs, and a bit is told by which of the two is worn. Whatever
 // affects both alike, such as a slow page or a much-used one, then cancels out.
 //
 // The chip is filled with copies of the coded frame, each in a different order, so that damage to
 // some pages or columns costs every bit a little and no bit much. The frame is the smallest that
-// holds the greeting, so a short greeting has more copies.
+// holds the message, so a short message has more copies.
 import ./ecc
 import ./flash { Kib, page_cells }
 import ./frame { FrameSize }
@@ -34,7 +35,7 @@ pub fn layouts(size: Kib) -> List<Layout> {
 
 pub fn Layout.frame_size(self) -> FrameSize { @bits / ecc.bits_per_byte - ecc.tail_bytes }
 
-// The length of the longest greeting that fits, in bytes.
+// The length of the longest message that fits, in bytes.
 pub fn Layout.room(self) -> Size { @frame_size() - frame.overhead }
 
 pub fn room(size: Kib) -> Size {

@@ -1,4 +1,5 @@
 import printf
+import unicode
 
 test "the whole picture" {
   expect Picture("Happy birthday!\n\n🎂 誕生日").draw(0, false) == [
