@@ -1,5 +1,7 @@
-import printf
 import unicode
+import ./odd_text {
+  Joiner, Piece, as_typed, greeting_of, line_of, screen_width, signs, signs_as_letters,
+}
 
 test "the whole picture" {
   expect Picture("Happy birthday!\n\n🎂 誕生日").draw(0, false) == [
@@ -19,21 +21,6 @@ test "the whole picture" {
     "  ╰─┰┰──┰┰──┰┰──┰┰──┰┰──┰┰──┰┰──┰┰──┰┰──┰┰──┰┰──┰┰──┰┰─╯",
   ]
 }
-
-// A terminal gives each of these a column, though the library gives them none.
-const signs: List<Char> = [
-  '\u{600}', '\u{601}', '\u{602}', '\u{603}', '\u{604}', '\u{605}', '\u{6dd}', '\u{70f}', '\u{890}',
-  '\u{891}', '\u{8e2}', '\u{110bd}', '\u{110cd}',
-]
-
-// Returns the text with a letter of one column in place of each sign.
-fn signs_as_letters(text: Str) -> Text {
-  var lettered = copy text
-  for sign in signs { lettered = lettered.replace("{sign}", "x") }
-  lettered
-}
-
-fn screen_width(text: Str) -> Int { unicode.display_width(signs_as_letters(text)) }
 
 fn expect_safe(greeting: Str, grain: Grain) {
   for line in Picture(greeting).draw(grain, false) {
@@ -64,68 +51,6 @@ test "no three neighbors break the frame, whichever of them has come through the
   for grain in [0, 60, 130, 200, 400] { expect_safe(greeting, grain) }
 }
 
-test "long lines and long words are wrapped, and nothing is lost" {
-  expect wrapped("hip ".repeat(12) + "hooray") == ["hip ".repeat(11).trim(), "hip hooray"]
-  expect wrapped("a".repeat(50)) == ["a".repeat(46), "aaaa"]
-  expect wrapped("a" + "誕".repeat(24)) == ["a" + "誕".repeat(22), "誕誕"]
-  expect wrapped("one\r\ntwo\tthree\n") == ["one", "two three"]
-  expect wrapped("\u{feff}one\rtwo") == ["one\u{fffd}two"]
-  expect wrapped("\u{1b}[2J") == ["\u{fffd}[2J"]
-  expect wrapped("👨‍👩‍👧") == ["👨‍👩‍👧"]
-}
-
-// Any run of Hangul's leading consonants counts as one character.
-test "a character that's wider than a row is wrapped" {
-  expect wrapped("ᄀ".repeat(40)) == ["ᄀ".repeat(23), "ᄀ".repeat(17)]
-}
-
-test "a hundred end-of-verse signs are wrapped" {
-  sign = "\u{6dd}"
-  expect wrapped(sign.repeat(100)) == [sign.repeat(46), sign.repeat(46), sign.repeat(8)]
-}
-
-test "the spaces in a line are kept" {
-  expect wrapped("H A P P Y   B D A Y") == ["H A P P Y   B D A Y"]
-  expect wrapped("  ^ ^  \n( o.o )") == ["  ^ ^  ", "( o.o )"]
-}
-
-test "direction marks are left out" {
-  expect wrapped("\u{200f}מזל טוב!\u{200f}") == ["מזל טוב!"]
-  expect wrapped("Dear \u{2068}Rosa\u{2069}, call \u{202a}+1 555 0100\u{202c}")
-    == ["Dear Rosa, call +1 555 0100"]
-}
-
-test "a line separator or a paragraph separator ends a line" {
-  expect wrapped("one\u{2028}two\u{2029}three") == ["one", "two", "three"]
-}
-
-const direction_marks: List<Char> = [
-  '\u{61c}', '\u{200e}', '\u{200f}', '\u{202a}', '\u{202b}', '\u{202c}', '\u{202d}', '\u{202e}',
-  '\u{2066}', '\u{2067}', '\u{2068}', '\u{2069}',
-]
-
-test "every code point is drawn as itself, unless there's a rule for it" {
-  for code in 0..=0x10_ffff {
-    c = Char.of(u32(code)) else continue
-    expected: List<Text> = match c {
-      _ if direction_marks.has(c) => ["ab"]
-      '\n' | '\u{2028}' | '\u{2029}' => ["a", "b"]
-      '\t' => ["a b"]
-      _ if c.is_unsafe_to_print() => ["a\u{fffd}b"]
-      else => ["a{c}b"]
-    }
-
-    expect wrapped("a{c}b") == expected
-  }
-}
-
-// Returns the greeting as it would have been typed, with no direction marks and only line feeds.
-fn as_typed(greeting: Str) -> Text {
-  var typed = greeting.replace("\u{2028}", "\n").replace("\u{2029}", "\n")
-  for mark in direction_marks { typed = typed.replace("{mark}", "") }
-  typed
-}
-
 // Returns what a reader would take from the text, which leaves out its spaces and line breaks.
 fn marks(text: Str) -> List<Char> {
   text.replace("\r\n", "\n").char_list().filter(c => c is not ' ' | '\t' | '\n')
@@ -146,57 +71,6 @@ test "a drawing keeps its shape" {
     `                      > ^ <                         `,
     `                                                    `,
   ]
-}
-
-type Piece =
-  | text(Text)
-  | word(u8)
-  | wide_word(u8)
-  | run(Joiner, u8)
-  | spaces(u8)
-  | space
-  | line_break
-  | direction_mark(u8)
-  | sign(u8)
-  | control(Control)
-
-table Control         | text: Str {
-  line_separator      | "\u{2028}"
-  paragraph_separator | "\u{2029}"
-  carriage_return     | "\r"
-  byte_order_mark     | "\u{feff}"
-  tab                 | "\t"
-  escape              | "\u{1b}"
-}
-
-// Each of these joins its neighbors, so that a run of it can be one character of any length.
-table Joiner   | text: Str {
-  consonant    | "\u{1100}"
-  conjunct     | "\u{915}\u{94d}"
-  vowel_sign   | "\u{e33}"
-  accent       | "\u{301}"
-  number_sign  | "\u{600}"
-  skin_tone    | "\u{1f3fd}"
-  joined_emoji | "\u{2764}\u{fe0f}\u{200d}"
-}
-
-// No chip holds more than 32,757 bytes, so the picture is never given more.
-fn greeting_of(pieces: [Piece]) -> Text {
-  pieces
-    .map(piece => match piece {
-      :text(text) => copy text
-      :word(length) => "abcdefg".repeat(20).first_bytes(length % 100) + "."
-      :wide_word(length) => "誕🎂".repeat(length % 30)
-      :run(joiner, count) => joiner.text.repeat(count)
-      :spaces(count) => " ".repeat(count % 60)
-      :space => " "
-      :line_break => "\n"
-      :direction_mark(which) => "{direction_marks[which % direction_marks.size]}"
-      :sign(which) => "{signs[which % signs.size]}"
-      :control(control) => copy control.text
-    })
-    .join("")
-    .first_bytes(32_757)
 }
 
 test "the picture shows all of any greeting, in order" (pieces: List<Piece>) {
@@ -225,22 +99,6 @@ test "each sign fits at the end of a row, and comes through the grain, just as a
         == Picture(signs_as_letters(greeting)).draw(grain, false)
     }
   }
-}
-
-// Marks can part a CR from its LF, hide a byte order mark or stand alone on the last line.
-test "every short run of spaces, breaks and marks is drawn like the typed one" {
-  parts = ["", "a", " ", "\r", "\n", "\u{2028}", "\u{2029}", "\u{feff}", "\u{200f}"]
-  greeting = "{each(parts)}{each(parts)}{each(parts)}"
-  expect wrapped(greeting) == wrapped(as_typed(greeting))
-}
-
-test "every row fits, however its characters join" (pieces: List<Piece>) {
-  for row in wrapped(greeting_of(pieces)) { expect screen_width(row) <= 46 }
-}
-
-// Returns a line that has nothing in it which the picture would replace.
-fn line_of(pieces: [Piece]) -> Text {
-  printf.replace_control_chars(greeting_of(pieces).replace("\n", " ").replace("\u{feff}", ""))
 }
 
 // Returns what should be below the cake. The rows begin in one column, and the widest is centered.
@@ -297,25 +155,9 @@ test "no part of a drawing moves against another" (strokes: List<List<Stroke>>) 
   expect shape_of(lettering(drawing)) == shape_of(drawing)
 }
 
-test "a line that's wrapped only loses the spaces where it's broken" (pieces: List<Piece>) {
-  line = line_of(pieces)
-  var rest = line[..]
-  for row in wrapped(line) {
-    expect rest.first_bytes(row.size) == row
-    rest = rest[row.size..].trim_start()
-  }
-
-  expect rest == ""
-}
-
 test "the picture shows all of the longest greeting" {
   greeting = List.filled_by(10_000, n => "{n}").join(" ").first_bytes(32_757)
   expect marks(lettering(greeting)) == marks(greeting)
-}
-
-test "the longest greeting is wrapped, even if it's all one character" {
-  greeting = each(Joiner.all).text.repeat(20_000).first_bytes(32_757)
-  expect wrapped(greeting).join("") == greeting
 }
 
 test "as the grain falls, letters come through and stay, and none is ever wrong" {
