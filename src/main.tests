@@ -3,6 +3,7 @@ import server/scenarios {
   CommandResult, HostProcess, becomes_true, read_file, read_file_bytes, run_command,
 }
 import sim
+import ./frame { Message }
 
 fn with_tool(scene: fn()) {
   scenarios.run(main, autostart: false, files: [("letter", "Dear Rosa")], scene)
@@ -116,10 +117,10 @@ test "a card's life: written, used, erased, developed, and at last worn out" wit
   })
 }
 
+fn contents_of(path: Str) -> List<u8> { read_file_bytes(path) else panic("there's no such file") }
+
 fn saved_chip(path: Str) -> Chip {
-  Chip.from_file(read_file_bytes(path) else panic("there's no such file")) catch _ {
-    panic("that isn't a card")
-  }
+  Chip.from_file(contents_of(path)) catch _ { panic("that isn't a card") }
 }
 
 // Returns what a chip reads after a pulse that flips about half of its cells. The noise is fixed.
@@ -141,12 +142,20 @@ test "each new card has cells of its own" with scenarios {
   })
 }
 
+// Where in a card file the cells' wear and their charges begin.
+data CellOffsets { wear: Size, charge: Size }
+
 // A card file ends with two bytes of wear for each cell, four more bytes, the cells' charges, and a
 // byte for the chip's size.
+fn cell_offsets(contents: [u8]) -> CellOffsets {
+  charge = contents.size - 1 - flash.cells(16)
+  CellOffsets { wear: charge - 4 - 2 * flash.cells(16), charge }
+}
+
 fn mean_wear_by_page(path: Str) -> List<Int> {
-  contents = read_file_bytes(path) else panic("there's no such file")
-  end = contents.size - flash.cells(16) - 5
-  contents[end - 2 * flash.cells(16)..end].chunks(2 * flash.page_cells).map(page => {
+  contents = contents_of(path)
+  start = cell_offsets(contents).wear
+  contents[start..start + 2 * flash.cells(16)].chunks(2 * flash.page_cells).map(page => {
     page.chunks(2).map(wear => Int(wear.load_le16(0))).sum() / flash.page_cells
   })
 }
@@ -193,13 +202,18 @@ test "a count of rewrites that's out of range is told the range that's allowed" 
   })
 }
 
-fn with_used_card(scene: fn()) {
+// Starts with a file named card, whose chip has been through `prepare`.
+fn with_card(prepare: fn(edit Socket), scene: fn()) {
   var socket = Socket(Chip(16, 1), 2)
-  with Flash, Rig = edit socket { everyday.use(32, 1, 3) }
+  prepare(edit socket)
   with_tool(() => {
     scenarios.write_file("card", socket.chip.to_file())
     scene()
   })
+}
+
+fn with_used_card(scene: fn()) {
+  with_card((edit socket) => with Flash, Rig = edit socket { everyday.use(32, 1, 3) }, scene)
 }
 
 test "whatever fails while erasing, the card is the old one or the new" with scenarios {
@@ -212,13 +226,13 @@ test "an erase and a dump at once act as if one ran after the other" with scenar
   with_used_card(() => scenarios.check_concurrent("erase card", each("erase card", "dump card")))
 }
 
-fn with_written_card(scene: fn()) {
-  var socket = Socket(Chip(16, 1), 2)
-  with Rig = edit socket { sender.write(:greeting("Hooray!"), 16) } catch _ { panic("it fits") }
-  with_tool(() => {
-    scenarios.write_file("card", socket.chip.to_file())
-    scene()
-  })
+fn with_written_card(message: Message = :greeting("Hooray!"), scene: fn()) {
+  with_card(
+    (edit socket) => with Rig = edit socket { sender.write(message, 16) } catch _ {
+      panic("it fits")
+    },
+    scene,
+  )
 }
 
 test "whatever fails while using, the card is the old one or the new" with scenarios {
@@ -246,11 +260,13 @@ test "whatever fails while making a blank card, there's a whole card or none" wi
 test "damage among a card's cells counts as wear" with scenarios {
   (pages, expected) = each((1, CommandResult { stdout: "Hooray!" }), (32, unreadable))
   with_written_card(() => {
-    var contents = read_file_bytes("card") else panic("there's no such file")
-    end_of_charge = contents.size - 1
-    end_of_wear = end_of_charge - flash.cells(16) - 4
-    for back in 1..=pages * flash.page_cells { contents[end_of_charge - back] = 0xff }
-    for back in 1..=2 * pages * flash.page_cells { contents[end_of_wear - back] = 0xff }
+    var contents = contents_of("card")
+    offsets = cell_offsets(contents)
+    for cell in (32 - pages) * flash.page_cells..flash.cells(16) {
+      contents[offsets.charge + cell] = 0xff
+      contents.store_le16(offsets.wear + 2 * cell, 0xffff)
+    }
+
     scenarios.write_file("card", contents)
     expect run_command("develop card --plain") == expected
   })
@@ -273,33 +289,35 @@ test "the card is drawn without color in a pipe" with scenarios {
   })
 }
 
-const above_greeting: List<Text> = [
-  "  ╭─┸┸──┸┸──┸┸──┸┸──┸┸──┸┸──┸┸──┸┸──┸┸──┸┸──┸┸──┸┸──┸┸─╮",
-  "  │                                                    │",
-  "  │                 (   )   (   )   (                  │",
-  "  │                 ┃   ┃   ┃   ┃   ┃                  │",
-  "  │             ╭───┸───┸───┸───┸───┸───╮              │",
-  "  │             │~.~.~.~.~.~.~.~.~.~.~.~│              │",
-  "  │             │   *   o   *   o   *   │              │",
-  "  │          ═══╧═══════════════════════╧═══           │",
-  "  │                                                    │",
-]
-
-const below_greeting: List<Text> = [
-  "  │                                                    │",
-  "  ╰─┰┰──┰┰──┰┰──┰┰──┰┰──┰┰──┰┰──┰┰──┰┰──┰┰──┰┰──┰┰──┰┰─╯",
-  "  4,194,304 cells timed, 0 of 2,048 bits mended.",
-]
+// Returns all that's printed for a card with these rows below its cake.
+fn picture_with(rows: List<Text>, caption: Str) -> Text {
+  above: List<Text> = [
+    "  ╭─┸┸──┸┸──┸┸──┸┸──┸┸──┸┸──┸┸──┸┸──┸┸──┸┸──┸┸──┸┸──┸┸─╮",
+    "  │                                                    │",
+    "  │                 (   )   (   )   (                  │",
+    "  │                 ┃   ┃   ┃   ┃   ┃                  │",
+    "  │             ╭───┸───┸───┸───┸───┸───╮              │",
+    "  │             │~.~.~.~.~.~.~.~.~.~.~.~│              │",
+    "  │             │   *   o   *   o   *   │              │",
+    "  │          ═══╧═══════════════════════╧═══           │",
+    "  │                                                    │",
+  ]
+  below: List<Text> = [
+    "  │                                                    │",
+    "  ╰─┰┰──┰┰──┰┰──┰┰──┰┰──┰┰──┰┰──┰┰──┰┰──┰┰──┰┰──┰┰──┰┰─╯",
+  ]
+  "{(above + rows + below).join("\n")}\n  {caption}\n"
+}
 
 // Writes the greeting on the usual chip. It's drawn as these rows, and the card holds all of it.
 fn expect_drawn(greeting: Str, rows: List<Text>) {
-  picture = (above_greeting + rows + below_greeting).join("\n")
+  picture = picture_with(rows, "4,194,304 cells timed, 0 of 2,048 bits mended.")
   with_tool(() => {
     expect run_command("write card", input: greeting) == CommandResult {
       stdout: "Wore the greeting into 4,194,304 cells. The chip reads as blank.\n",
     }
 
-    expect run_command("develop card") == CommandResult { stdout: "{picture}\n" }
+    expect run_command("develop card") == CommandResult { stdout: picture }
     expect run_command("develop card --plain") == CommandResult { stdout: greeting }
   })
 }
@@ -416,22 +434,21 @@ fn wrong_answer(number: Int, hint_line: Str = "") -> CommandResult {
   }
 }
 
-test "the ticket's trail, from write to the greeting" with scenarios {
+test "a trail of two riddles is followed from write to the greeting" with scenarios {
   set_time_limit(120s)
-  first_riddle = above_greeting + [
-    "  │               What has keys,                       │",
-    "  │                 but opens no locks?                │",
-    below_greeting[0],
-    below_greeting[1],
-    "  Riddle 1 of 2.\n",
-  ]
+  first_riddle = picture_with(
+    rows: [
+      "  │               What has keys,                       │",
+      "  │                 but opens no locks?                │",
+    ],
+    caption: "Riddle 1 of 2.",
+  )
   with_tool(() => {
     expect write_with(hunt_file, "'Happy birthday, Rosa!'") == CommandResult {
       stdout: "Wore the greeting and 2 riddles into 4,194,304 cells. The chip reads as blank.\n",
     }
 
-    expect run_command("develop card")
-      == CommandResult { exit_code: 3, stdout: first_riddle.join("\n") }
+    expect run_command("develop card") == CommandResult { exit_code: 3, stdout: first_riddle }
     expect run_command("use card --rewrites 10000")
       == CommandResult { stdout: "Rewrote every page 10,000 times.\n" }
     expect run_command("develop card --plain --answer ' A  PIANO'")
@@ -453,17 +470,15 @@ fn with_riddle_card(scene: fn()) {
 
 test "a solved card is drawn as a greeting is, and remembers no progress" with scenarios {
   set_time_limit(120s)
-  solved = above_greeting + [
-    "  │                      Hooray!                       │",
-    below_greeting[0],
-    below_greeting[1],
-    "  1,048,576 cells timed, 0 of 4,096 bits mended.\n",
-  ]
+  solved = picture_with(
+    ["  │                      Hooray!                       │"],
+    "1,048,576 cells timed, 0 of 4,096 bits mended.",
+  )
   with_riddle_card(() => {
     expect run_command("erase card").exit_code == 0
     before = read_file_bytes("card")
     expect run_command("develop card --answer piano --answer {each("-5", "--five")}")
-      == CommandResult { stdout: solved.join("\n") }
+      == CommandResult { stdout: solved }
     expect read_file_bytes("card") == before
     expect run_command("develop card --plain") == CommandResult { exit_code: 3, stdout: "Keys?" }
   })
@@ -491,10 +506,7 @@ test "a card with no riddles ignores answers" with scenarios {
 }
 
 test "a forged trail with a right checksum is unreadable" with scenarios {
-  var socket = Socket(Chip(16, 1), 2)
-  with Rig = edit socket { sender.write(:trail([1, 0, 0xff]), 16) }
-  with_tool(() => {
-    scenarios.write_file("card", socket.chip.to_file())
+  with_written_card(:trail([1, 0, 0xff]), () => {
     expect run_command("develop card") == unreadable
   })
 }
@@ -607,7 +619,7 @@ test "nothing is asked in a pipeline, with --plain, or after a wrong --answer" w
   })
 }
 
-test "the ticket's hints, each after a wrong answer to its own riddle" with scenarios {
+test "each hint comes after a wrong --answer to its own riddle" with scenarios {
   set_time_limit(120s)
   file = "What has keys, but opens no locks?\nanswer: piano\nhint: It has eighty-eight of them.\n"
     + "answer: a piano\n\nWhere did we meet?\r\n  HINT:  You spilled your coffee. \r\n"

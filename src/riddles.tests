@@ -1,4 +1,4 @@
-test "the ticket's file" {
+test "riddles may have several lines and several answers, with either line ending" {
   file = "What has keys,\n  but opens no locks?\nanswer: piano\nanswer: a piano\n\n"
     + "Where did we meet?\r\n\r\n  (It had a red door.)\r\n\r\n  Answer: Café Straße\r\n"
   expect parse(file) == [
