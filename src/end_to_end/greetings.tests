@@ -1,6 +1,6 @@
 // Writing a greeting, and getting it back.
 import server/scenarios { CommandResult, read_file_bytes, run_command }
-import ../main { refusal, unreadable, with_tool }
+import ../main { blank_dump, refusal, unreadable, with_tool }
 
 test "a card is written and developed, and developing leaves its file alone" with scenarios {
   with_tool(() => {
@@ -29,6 +29,29 @@ test "a greeting keeps its spaces, whether it's an argument or standard input" w
     expect run_command("write piped --size 16", input: greeting).exit_code == 0
     expect run_command("develop typed --plain") == CommandResult { stdout: greeting }
     expect run_command("develop piped --plain") == CommandResult { stdout: greeting }
+  })
+}
+
+test "a greeting that just fits outlasts every other command" with scenarios {
+  with_tool(() => {
+    expect run_command("write card 'Happy birthday, Rosa!' --size 16") == CommandResult {
+      stdout: "Wore the greeting into 131,072 cells. The chip reads as blank.\n",
+    }
+
+    expect run_command("write card Hi") == refusal(`"card": it already exists`)
+    expect run_command("use card") == CommandResult { stdout: "Rewrote every page 1,000 times.\n" }
+    expect run_command("erase card") == CommandResult { stdout: "Erased every page.\n" }
+    expect run_command("dump card") == blank_dump
+    expect run_command("develop card --plain --answer 'left over'")
+      == CommandResult { stdout: "Happy birthday, Rosa!" }
+  })
+}
+
+test "a greeting that's a byte too long is refused" with scenarios {
+  with_tool(() => {
+    expect run_command("write card 'Happy birthday, Rosie!' --size 16")
+      == refusal("the greeting has 22 bytes, but this chip holds 21; try --size 32")
+    expect read_file_bytes("card") is none
   })
 }
 

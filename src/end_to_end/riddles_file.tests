@@ -63,6 +63,13 @@ test "a hint that won't do makes no card" with scenarios {
   })
 }
 
+test "a mistake's line number counts blank lines and pasted line breaks" with scenarios {
+  file = "Why?\nanswer: x\n\nhint: a\nHow?\u{2028}hint: b\r\u{2029}answer: y\nhint: c\n"
+  with_tool(() => {
+    expect write_with(file, "Hooray!") == refusal("the hint on line 8 is its riddle's second")
+  })
+}
+
 test "an answer with an invisible character makes no card" with scenarios {
   with_tool(() => {
     expect write_with("What has keys?\nanswer: a piano\nanswer: piano\u{200b}\n", "Hooray!")
