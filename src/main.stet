@@ -38,36 +38,50 @@ claim never uses hints.line except [quiz.ask, report_wrong]
 data Options { command: Command }
 
 type Command =
-  | write(card: cli.File, greeting: Text?, Letter)  // make a card (GREETING defaults to stdin)
-  | blank(card: cli.File, Order)                    // make a card with nothing on it
-  | dump(card: cli.File)                            // read the chip in the ordinary way
-  | use(card: cli.File, Use)                        // fill the chip with other data, over and over
-  | erase(card: cli.File)                           // erase the whole chip
-  | develop(card: cli.File, Viewing)                // time the cells, and reveal the greeting
+  // make a card (GREETING defaults to stdin)
+  | write(card: cli.File, greeting: Text?, WriteOptions)
+  // make a card with nothing on it
+  | blank(card: cli.File, BlankOptions)
+  // read the chip in the ordinary way
+  | dump(card: cli.File)
+  // fill the chip with other data, over and over
+  | use(card: cli.File, UseOptions)
+  // erase the whole chip
+  | erase(card: cli.File)
+  // time the cells, and reveal the greeting
+  | develop(card: cli.File, DevelopOptions)
 
-data Order {
-  size: Kib = 512,  // the chip's size, at 8,192 cells a KiB
-}
-
-data Letter {
+data WriteOptions {
   size: Kib = 512,     // the chip's size, at 8,192 cells a KiB
   riddles: cli.File?,  // hide the greeting behind these, each followed by `answer: TEXT` lines
 }
 
-data Use {
+data BlankOptions {
+  size: Kib = 512,  // the chip's size, at 8,192 cells a KiB
+}
+
+data UseOptions {
   rewrites: Rewrites = 1000,  // how many times to rewrite every page
 }
 
-data Viewing {
+data DevelopOptions {
   plain: Bool,                 // print just the greeting or the riddle, byte for byte
   answers: List<cli.AnyText>,  // answer the next riddle (give it once for each)
 }
 
 Options is cli.Cli { command as "COMMAND" }
-Order is cli.Cli { size as "--size KIB" }
-Letter is cli.Cli { size as "--size KIB", riddles as "--riddles FILE" }
-Use is cli.Cli { rewrites as "--rewrites N" }
-Viewing is cli.Cli { answers as "--answer TEXT" }
+WriteOptions is cli.Cli { size as "--size KIB", riddles as "--riddles FILE" }
+BlankOptions is cli.Cli { size as "--size KIB" }
+UseOptions is cli.Cli { rewrites as "--rewrites N" }
+DevelopOptions is cli.Cli { answers as "--answer TEXT" }
+
+table Exit     | code: u8 {
+  success      | 0
+  unreadable   | 1
+  bad_input    | 2
+  unanswered   | 3
+  wrong_answer | 4
+}
 
 // Something that the user gave us won't do.
 data Refused { message: Text }
@@ -279,36 +293,39 @@ fn develop(card: Path, answers: [List<u8>], is_plain: Bool) -> Stop {
   stop
 }
 
-// Returns the exit code.
-fn run(command: Command) -> u8 {
+fn run(command: Command) -> Exit {
   match command {
-    :write(card, greeting, letter) => {
+    :write(card, greeting, options) => {
       // A mistake in the riddles is reported before the sender has typed a greeting.
-      hunt = read_riddles(letter.riddles?.path())
-      write(card.path(), read_greeting(greeting), hunt, letter.size)
+      hunt = read_riddles(options.riddles?.path())
+      write(card.path(), read_greeting(greeting), hunt, options.size)
     }
-    :blank(card, order) => blank(card.path(), order.size)
+    :blank(card, options) => blank(card.path(), options.size)
     :dump(card) => dump(card.path())
-    :use(card, how) => use(card.path(), how.rewrites)
+    :use(card, options) => use(card.path(), options.rewrites)
     :erase(card) => erase(card.path())
-    :develop(card, viewing) => {
-      answers = viewing.answers.map(answer => system.raw_name_bytes(answer.text()))
-      if develop(card.path(), answers, viewing.plain) is :riddle(_) { return 3 }
+    :develop(card, options) => {
+      answers = options.answers.map(answer => system.raw_name_bytes(answer.text()))
+      if develop(card.path(), answers, options.plain) is :riddle(_) { return :unanswered }
     }
   }
 
-  0
+  :success
 }
 
-// Returns the exit code.
-fn report_wrong(wrong: WrongAnswer) -> u8 {
+fn report(exit: Exit, message: LogLine) -> Exit {
+  Log.line("wornflash: {message}")
+  exit
+}
+
+fn report_wrong(wrong: WrongAnswer) -> Exit {
   claim before hints.line(hint) { hint == wrong.hint }
 
   Log.line("wornflash: that isn't the answer to riddle {wrong.number}")
 
   // The log would escape a tab and cut a long hint short. If this fails, there's nowhere to say so.
   _ = Stderr.write(hints.line(wrong.hint))
-  4
+  :wrong_answer
 }
 
 // Each run has fresh noise, so another try can succeed where this one didn't.
@@ -316,16 +333,18 @@ const try_again: LogLine = "A faded card may still develop on another try."
 
 fn main() -> u8 {
   options = cli.read<Options>("wornflash") catch e { return cli.report(e) }
-  run(options.command) catch e {
+  exit = run(options.command) catch e {
     match e {
-      developer.Unreadable(_) | trail.Malformed(_) => io.report(
-        1,
-        "wornflash: the card is unreadable: it was never written, or has worn away. {try_again}",
+      developer.Unreadable(_) | trail.Malformed(_) => report(
+        :unreadable,
+        "the card is unreadable: it was never written, or has worn away. {try_again}",
       )
       WrongAnswer(wrong) => report_wrong(wrong)
-      chip.NotACard(_) => io.report(2, "wornflash: that isn't a card file, or it's damaged")
-      Refused(refused) => io.report(2, "wornflash: {system.unquoted_line(refused.message)}")
-      io.Error(reason) => io.report(2, "wornflash: {reason}")
+      chip.NotACard(_) => report(:bad_input, "that isn't a card file, or it's damaged")
+      Refused(refused) => report(:bad_input, system.unquoted_line(refused.message))
+      io.Error(reason) => report(:bad_input, "{reason}")
     }
   }
+
+  exit.code
 }
