@@ -43,6 +43,15 @@ pub fn room(size: Kib) -> Size {
   largest.room()
 }
 
+// Any chip that has room for a message of this length has this among its layouts.
+pub fn smallest_for(length: Size) -> Layout {
+  claim length <= result.room()
+
+  var layout = Layout { bits: min_bits }
+  while layout.room() < length { layout = Layout { bits: 2 * layout.bits } }
+  layout
+}
+
 pub fn smallest_chip_for(length: Size) -> Kib? {
   var size: Kib = flash.min_kib
   while room(size) < length { size = try Kib.of(2 * size) }

@@ -11,6 +11,14 @@ test smallest_chip_for {
   32_758 => none
 }
 
+test "a message gets the first of its chip's layouts that has room for it" {
+  size = Kib.of(each(16, 32, 512, 16_384)) else panic("that's a chip's size")
+  all = layouts(size)
+  for length in 0..=room(size) {
+    expect all.first_where(layout => length <= layout.room()) == smallest_for(length)
+  }
+}
+
 test "each copy has every bit once" (number: u8) {
   for layout in layouts(64) {
     var counts = List.filled(layout.bits, 0)

@@ -137,6 +137,10 @@ fn too_long(length: Size, has_riddles: Bool, size: Kib) -> Refused {
 fn written_chip(greeting: Str, hunt: [Riddle], size: Kib) -> Chip {
   claim if succeeds { result.is_erased() }
 
+  // Only what doesn't fit is refused, and it causes no wear.
+  claim fails == (trail.room_needed(greeting, hunt) > layout.room(size))
+  claim if fails { sender.write never called }
+
   // A greeting that has riddles is never worn into the chip as it is.
   claim before sender.write(message, _) { hunt.is_empty() == (message is :greeting(_)) }
 
@@ -144,10 +148,7 @@ fn written_chip(greeting: Str, hunt: [Riddle], size: Kib) -> Chip {
   if needed > layout.room(size) { fail too_long(needed, not hunt.is_empty(), size) }
   message = trail.hide(greeting, hunt)
   var socket = power_on(new_chip(size))
-  with Rig = edit socket { sender.write(message, size) } catch _ {
-    panic("a message takes no more than the room that it needs")
-  }
-
+  with Rig = edit socket { sender.write(message, size) }
   socket.chip
 }
 

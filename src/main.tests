@@ -18,12 +18,7 @@ pub fn with_card(prepare: fn(edit Socket), scene: fn()) {
 }
 
 pub fn with_written_card(message: Message = :greeting("Hooray!"), scene: fn()) {
-  with_card(
-    (edit socket) => with Rig = edit socket { sender.write(message, 16) } catch _ {
-      panic("it fits")
-    },
-    scene,
-  )
+  with_card((edit socket) => with Rig = edit socket { sender.write(message, 16) }, scene)
 }
 
 pub fn write_with(file: [u8], arguments: Str) -> CommandResult {

@@ -7,22 +7,16 @@ import ./layout { Layout, page_pairs }
 // This makes a cell about 5% faster, which is less than cells differ by nature.
 pub const cycles: u32 = 5000
 
-pub data TooLong {}
-
 // Leaves every page erased.
 pub fn write(message: Message, size: Kib) uses Rig {
-  // A message is never cut short to fit, and one that's refused causes no wear.
-  claim if fails { Rig.cycle never called }
+  // A message is never cut short to fit.
+  proved require message.bytes().size <= layout.room(size)
 
   // Every page is cycled, and a cycle ends with an erase.
-  claim if succeeds {
-    Rig.cycle.calls.map(call => Int(call.args.page)) == range_list(0, flash.pages(size))
-  }
-
+  claim Rig.cycle.calls.map(call => Int(call.args.page)) == range_list(0, flash.pages(size))
   claim before Rig.cycle(_, _, count) { count > 0 }
 
-  chosen = layout.layouts(size).first_where(each => message.bytes().size <= each.room())
-    else fail TooLong {}
+  chosen = layout.smallest_for(message.bytes().size)
   coded = ecc.encode(frame.seal(message, chosen.frame_size()))
   for page in 0..flash.pages(size) { Rig.cycle(page, stencil(coded, chosen, page), cycles) }
 }

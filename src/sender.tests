@@ -16,11 +16,6 @@ test "one cell of every pair is worn" with Rig = Socket(Chip(16, 1), 2) {
   }
 }
 
-test "a greeting that's a byte too long is refused" with Rig = Socket(Chip(16, 1), 2) {
-  expect write(:greeting("x".repeat(22)), 16) fails TooLong {}
-  expect write(:greeting("x".repeat(21)), 16) succeeds
-}
-
 test "a greeting wears the cells that it did in the first edition" (text: Text)
     with Rig = Socket(Chip(32, 1), 2) {
   greeting = text.first_bytes(53)
