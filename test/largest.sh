@@ -1,18 +1,14 @@
 #!/bin/sh
 # Takes the longest greeting on the largest chip, of 134 million cells, through every command.
 set -eu
+. "$(dirname "$0")/helpers.sh"
 
-seq -s ' ' 10000 | head -c 32757 > greeting
+numbers 32757 > greeting
 "$PROGRAM" write card --size 16384 < greeting
-
-# After the serial number, whose length varies, the file is what the first edition wrote.
-cells=$(tail -c 402653198 card | cksum)
-[ "$cells" = "1349982722 402653198" ] || { echo "other cells were worn"; exit 1; }
+expect_first_edition card 1349982722 402653198
 
 "$PROGRAM" use card --rewrites 10000
 "$PROGRAM" erase card
-"$PROGRAM" dump card > dump
-printf '000000  ff ff ff ff ff ff ff ff ff ff ff ff ff ff ff ff\n*\n1000000\n' | cmp - dump
-"$PROGRAM" develop card --plain > developed
+expect_blank card 16384
+expect_greeting card
 rm card
-cmp greeting developed

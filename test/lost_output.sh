@@ -1,25 +1,25 @@
 #!/bin/sh
-# A command that can't print its last line exits with 101, and has saved its card all the same.
+# Runs commands whose standard output is on a full disk.
 set -eu
+. "$(dirname "$0")/helpers.sh"
 
 [ -e /dev/full ] || exit 0
 
-expect_101() {
-  code=0
-  "$PROGRAM" "$@" > /dev/full 2> err || code=$?
-  [ "$code" = 101 ] || { echo "$*: exited with $code: $(cat err)"; exit 1; }
-}
+# A command that can't print its last line exits with 101, and has saved its card all the same.
+expect_exit 101 blank unwritten --size 16 > /dev/full
+expect_blank unwritten 16
 
-expect_101 blank unwritten --size 16
+printf 'Hooray!' > greeting
+expect_exit 101 write card 'Hooray!' --size 16 > /dev/full
+expect_greeting card
+
+expect_exit 101 use card > /dev/full
 "$PROGRAM" dump unwritten > blank
+"$PROGRAM" dump card > used
+if cmp -s blank used; then fail "use saved no data"; fi
 
-expect_101 write card 'Hooray!' --size 16
-[ "$("$PROGRAM" develop card --plain)" = 'Hooray!' ] || { echo "write saved no greeting"; exit 1; }
+expect_exit 101 erase card > /dev/full
+expect_blank card 16
 
-expect_101 use card
-"$PROGRAM" dump card > dump
-if cmp -s blank dump; then echo "use saved no data"; exit 1; fi
-
-expect_101 erase card
-"$PROGRAM" dump card > dump
-cmp blank dump
+# A picture that's lost is an error too.
+expect_exit 2 develop card > /dev/full
