@@ -47,37 +47,61 @@ pub fn parse(file: Str) -> List<Riddle> fails Mistake {
   }
 
   text = characters.replace_line_separators(file, "\n")
-  var entries = List<Entry>()
-  for at, line in text.lines() { add_line(edit entries, line, at + 1) }
-  if entries.is_empty() { fail Mistake.no_riddle }
-  var riddles = List<Riddle>()
-  for entry in take entries { riddles.push(entry.finish()) }
-  riddles
+  var reader = Reader {}
+  for at, line in text.lines() { reader.add_line(line, at + 1) }
+  reader.end_riddle()
+  if reader.riddles.is_empty() { fail Mistake.no_riddle }
+  reader.riddles
 }
 
-// Every line belongs to the last riddle that has begun, but text after an answer begins a new one.
-fn add_line(edit entries: List<Entry>, line: Str, number: Size) fails Mistake {
-  from line
+// A riddle is the current entry from its first line until the next riddle's, and never changes
+// after.
+type Reader { riddles: List<Riddle> = [], current: Entry? = none }
+  claim every riddle in @riddles {
+    riddle.answers.size > 0 and every answer in riddle.answers { is_all_visible(answer) }
+  }
 
+// Every line belongs to the current riddle, but text after an answer begins a new one.
+fn Reader.add_line(edit self, line: Str, number: Size) fails Mistake {
   match kind_of(line) {
     :answer(answer) => {
       check_answer(answer, number)
-      edit entry = entries.last() else fail Mistake.stray_answer(number)
+      edit entry = @current else fail Mistake.stray_answer(number)
       entry.answers.push(answer)
     }
     :hint(hint) => {
-      edit entry = entries.last() else fail Mistake.stray_hint(number)
+      edit entry = @current else fail Mistake.stray_hint(number)
       entry.set_hint(hint, number)
     }
-    _ if edit entries.last() is some(entry) and entry.answers.is_empty() => entry.lines.push(line)
-    :text => entries.push(Entry { first_line: number, lines: [line] })
-    :blank => {}
+    :text if edit @current is some(entry) and entry.answers.is_empty() => entry.add_text(line)
+    :text => {
+      @end_riddle()
+      @current = Entry { first_line: number, text: line, text_end: line.size }
+    }
+    :blank => if edit @current is some(entry) { entry.add_blank(line) }
   }
 }
 
-// As much of a riddle as has been read. Its first line isn't blank, but its last may be.
-type Entry { first_line: Size, lines: List<Str>, answers: List<Text> = [], hint: Text? = none }
+fn Reader.end_riddle(edit self) fails Mistake {
+  if @current.take() is some(entry) { @riddles.push(entry.finish()) }
+}
+
+// As much of a riddle as has been read.
+type Entry {
+  first_line: Size,
+  text: Text,
+  text_end: Size,  // Only blank lines follow this, and they're dropped unless more text comes.
+  answers: List<Text> = [],
+  hint: Text? = none,
+}
   claim every answer in @answers { is_all_visible(answer) }
+
+fn Entry.add_text(edit self, line: Str) {
+  @text.add("\n{line}")
+  @text_end = @text.size
+}
+
+fn Entry.add_blank(edit self, line: Str) { @text.add("\n{line}") }
 
 fn Entry.set_hint(edit self, written: Str, line: Size) fails Mistake {
   if @hint is not none { fail Mistake.second_hint(line) }
@@ -87,8 +111,8 @@ fn Entry.set_hint(edit self, written: Str, line: Size) fails Mistake {
 
 fn Entry.finish(take self) -> Riddle fails Mistake {
   if @answers.is_empty() { fail Mistake.unanswered(@first_line) }
-  last = @lines.find_last_where(line => not is_blank(line)) else panic("a riddle begins with text")
-  Riddle { text: @lines[..last + 1].join("\n"), answers: @answers, hint: @hint }
+  @text.truncate(@text_end)
+  Riddle { text: @text, answers: @answers, hint: @hint }
 }
 
 fn check_answer(answer: Str, line: Size) fails Mistake {
@@ -133,5 +157,3 @@ fn is_padding(c: Char) -> Bool {
 }
 
 fn skip_padding(text: Str) -> Str { unicode.split_prefix_where(text, c => is_padding(c)).1 }
-
-fn is_blank(line: Str) -> Bool { skip_padding(line).is_empty() }
