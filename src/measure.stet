@@ -9,7 +9,9 @@ pub data Glyph { text: Str, width: Int }
 pub type Measured { pub readonly text: Str, stand_in: Text }
 
 pub fn Measured.new(text: Str) -> Measured {
+  if text.is_ascii() { return Measured { text, stand_in: text } }
   var stand_in = ""
+  stand_in.reserve(text.size)
   for c in text.chars { stand_in.push_char(stand_in_for(c)) }
   Measured { text, stand_in }
 }
@@ -34,7 +36,7 @@ pub fn Measured.glyphs(self, start: Size = 0) -> Glyphs {
 pub type Glyphs { rest: Str, stand_ins: unicode.Graphemes }
 
 pub Glyphs is Iterator {
-  fn next(edit self) -> Glyph? {
+  inline fn next(edit self) -> Glyph? {
     stand_in = try @stand_ins.next()
     text = @rest[..stand_in.size]
     @rest = @rest[stand_in.size..]
