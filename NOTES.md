@@ -63,7 +63,6 @@ None.
 ### The reveal
 - The picture is animated only if it fits on the terminal, and has no color under NO_COLOR.
 - Each riddle rises out of the grain as a greeting does, with its number below it.
-- A job in the background can't keep keys off the screen, so it draws its card with no animation.
 - Keys that were typed before a card is drawn on a terminal are dropped, even if it isn't animated.
   Unless the terminal is a dumb one, the row that the card begins on is cleared first.
 - During a reveal, Ctrl-Z and Ctrl-S are dropped like other keys. Ctrl-C and Ctrl-\ leave the picture
