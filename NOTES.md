@@ -1,7 +1,13 @@
 # Notes
 
 ## Open questions
-None.
+A review raised these, and the owner hasn't decided them.
+- Should an indented word be split when it would fit on a row? Today 40 spaces and `Grandmother` are
+  drawn as `Grandm` at the right, with `other` at the left of the next row.
+- Should `write card --riddles /dev/stdin < hunt.txt` be refused? Today it takes the riddles file as
+  the greeting too.
+- Should rule 9 except a window that's made narrower than the card during a reveal? That leaves pieces
+  of the card on the screen.
 
 ## Rules that must always hold
 1. A freshly written card reads as completely blank, and so does any card after an erase.
