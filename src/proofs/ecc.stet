@@ -109,7 +109,7 @@ proof fn same_bits_same_bytes(bytes: [u8], message: [u8]) {
     prove every at in 0..message.size { bytes[at] == message[at] } by {
       // Both bytes are the same sum of the same bits.
       byte_from_bits(bytes, at)
-      byte_from_bits(message, at)
+      byte_from_bits(message, at)  // The prover can do without this, but it shows the symmetry.
     }
   }
 }
